@@ -1,0 +1,14 @@
+# Notes
+
+## Open questions
+- **Should a late fragment be compared with what was handed over?** Today it isn't, under any policy, because the buffer no longer has those items. The late part is trimmed, and the report says how much.
+- **What should happen to items past the declared length?** Today the length wins, whichever came first and under any policy, since a recovered block often ends in padding. The items are cut off and reported, and aren't a conflict.
+- **Should the buffer remember sources and conflicts for ever?** Today it doesn't, so that its memory doesn't grow with the sequence. Sources are handed over with their items, and a conflict is reported by the call that found it.
+
+## Rules that must always hold
+1. Each item that I'm handed is the one that my policy chose for that position, and is credited to the source that supplied it.
+2. I'm handed each position once, in order and with no gap, and nothing that I've been handed is revised.
+3. A conflict is reported exactly where my fragment really differs from an item that the buffer holds.
+4. A rejected fragment changes nothing.
+5. The holes are exactly what's still missing, including whatever was dropped.
+6. The buffer never keeps more than its capacity. It drops only what it has to, and the farthest from the front first.

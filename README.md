@@ -1,0 +1,2 @@
+# fragments
+Rebuilds one long sequence from fragments that arrive at arbitrary offsets.
