@@ -1,0 +1,44 @@
+test "fragments that arrive out of order are handed over in order" {
+  var buffer = Buffer<u8>.new()
+  _ = buffer.add(4, "ef", "north")
+  expect buffer.hand_over().items.is_empty()
+
+  _ = buffer.add(0, "ab", "south")
+  expect buffer.hand_over().items == "ab"
+
+  _ = buffer.add(2, "cd", "south")
+  prefix = buffer.hand_over()
+  expect prefix.offset == 2 and prefix.items == "cdef"
+  expect buffer.front == 6 and buffer.held_count() == 0
+}
+
+test "a fragment fills the gaps around what's there" {
+  var buffer = Buffer<u8>.new()
+  _ = buffer.add(1, "B", "north")
+  _ = buffer.add(3, "D", "north")
+  _ = buffer.add(0, "abcde", "south")
+  expect buffer.get(1) == 'B' and buffer.source_at(1) == "north"
+  expect buffer.get(2) == 'c' and buffer.source_at(2) == "south"
+  expect buffer.get(5) is none and buffer.source_at(-1) is none
+  expect buffer.hand_over().items == "aBcDe"
+}
+
+test "what was handed over is never revised" {
+  var buffer = Buffer<u8>.new()
+  _ = buffer.add(0, "abc", "north")
+  _ = buffer.hand_over()
+  expect buffer.add(0, "X", "south") == Report { late: 1 }
+  expect buffer.add(1, "XXd", "south") == Report { late: 2 }
+  expect buffer.hand_over().items == "d"
+}
+
+test "any offset is either stored or rejected" {
+  var buffer = Buffer<u8>.new()
+  expect buffer.add(
+    each(-1, Int.min_value(), Int.max_value() - 1),
+    "ab",
+    "north",
+  ) fails :out_of_range
+  _ = buffer.add(Int.max_value() - 2, "ab", "north")
+  expect buffer.get(Int.max_value() - 1) == 'b'
+}
