@@ -1,3 +1,9 @@
+fn span(start: Int, end: Int) -> Span { Span { start, end } }
+
+fn stretch(start: Int, end: Int, source: Str) -> Stretch {
+  Stretch { span: span(start, end), source }
+}
+
 test "fragments that arrive out of order are handed over in order" {
   var buffer = Buffer<u8>.new()
   _ = buffer.add(4, "ef", "north")
@@ -41,4 +47,32 @@ test "any offset is either stored or rejected" {
   ) fails :out_of_range
   _ = buffer.add(Int.max_value() - 2, "ab", "north")
   expect buffer.get(Int.max_value() - 1) == 'b'
+}
+
+test "holes are listed up to the farthest item" {
+  var buffer = Buffer<u8>.new()
+  expect buffer.holes().is_empty()
+
+  _ = buffer.add(2, "cd", "north")
+  _ = buffer.add(7, "h", "north")
+  expect buffer.holes() == [span(0, 2), span(4, 7)]
+  expect buffer.holes()[1].size() == 3 and "{buffer.holes()[1]}" == "4..7"
+}
+
+test "an empty fragment says nothing about where the sequence ends" {
+  var buffer = Buffer<u8>.new()
+  expect buffer.add(9, "", "north") == Report {}
+  expect buffer.end == 0 and buffer.holes().is_empty()
+}
+
+test "neighbors from one source are one stretch, which is handed over with its items" {
+  var buffer = Buffer<u8>.new()
+  _ = buffer.add(2, "cd", "north")
+  _ = buffer.add(0, "ab", "north")
+  _ = buffer.add(3, "de", "south")
+  _ = buffer.add(6, "g", "south")
+  expect buffer.stretches()
+    == [stretch(0, 4, "north"), stretch(4, 5, "south"), stretch(6, 7, "south")]
+  expect buffer.hand_over().stretches == [stretch(0, 4, "north"), stretch(4, 5, "south")]
+  expect "{buffer.stretches()}" == "[6..7 from south]"
 }

@@ -2,12 +2,14 @@
 // policies, or about what has been handed over.
 
 import sorted { SortedMap }
-import ./spans { Span }
+import ./spans { Span, Stretch, add_stretch }
 
 // Consecutive items from one source.
 pub data Piece<Item: Copy + Owned> { start: Int, items: List<Item>, source: Text }
 
 pub fn Piece.end(self) -> Int { @start + @items.size }
+
+pub fn Piece.span(self) -> Span { Span { start: @start, end: @end() } }
 
 // No piece is empty, and no two overlap.
 pub type Pieces<Item: Copy + Owned> {
@@ -40,6 +42,18 @@ pub fn Pieces.gaps(self, span: Span) -> List<Span> {
 
   if position < span.end { gaps.push(Span { start: position, end: span.end }) }
   gaps
+}
+
+// Returns the sources of the items from a position on, in order.
+pub fn Pieces.stretches_from(self, start: Int) -> List<Stretch> {
+  var stretches = List<Stretch>()
+  for entry in @by_end.iter().greater_than(start) {
+    piece = entry.value
+    span = Span { start: max(piece.start, start), end: piece.end() }
+    add_stretch(edit stretches, span, piece.source)
+  }
+
+  stretches
 }
 
 // Stores those of the items whose positions are empty.
