@@ -13,18 +13,26 @@ pub type Span = spans.Span
 // the same source are joined.
 pub type Stretch = spans.Stretch
 
+// What to do where a fragment overlaps items that the buffer holds.
+pub type Policy =
+  | first_wins  // Keep the held items.
+  | last_wins   // Replace them, and credit the new source even where the items are the same.
+  | reject      // Keep them, and reject the whole fragment if any of them differs.
+
 // What happened to a fragment that was accepted.
 pub data Report {
+  conflicts: List<Stretch> = [],  // Where it differed from held items, and who had supplied those.
   late: Size = 0,  // How many of its items were trimmed, as their positions had been handed over.
 }
 
 // Why a fragment was rejected. The buffer is as it was.
-pub type Rejection = out_of_range
+pub type Rejection = out_of_range | conflicts(List<Stretch>)
 
 Rejection is Shown {
   fn text(self) -> Text {
     match self {
       :out_of_range => "the fragment starts before 0, or ends past the largest Int"
+      :conflicts(conflicts) => "the fragment disagrees with {conflicts}"
     }
   }
 }
@@ -33,12 +41,15 @@ Rejection is Shown {
 pub data Prefix<Item: Owned> { offset: Int, items: List<Item>, stretches: List<Stretch> }
 
 pub type Buffer<Item: Equal + Copy + Owned> {
+  pub readonly policy: Policy,
   pub readonly front: Int,  // Everything before this position has been handed over.
   pub readonly end: Int,    // How far the sequence is known to reach.
   pieces: Pieces<Item>,
 }
 
-pub fn Buffer.new() -> Buffer<Item> { Buffer { front: 0, end: 0, pieces: Pieces.new() } }
+pub fn Buffer.new(policy: Policy) -> Buffer<Item> {
+  Buffer { policy, front: 0, end: 0, pieces: Pieces.new() }
+}
 
 // Returns the item at a position, if it has arrived and hasn't been handed over.
 pub fn Buffer.get(self, position: Int) -> Item? { @pieces.get(position) }
@@ -60,9 +71,18 @@ pub fn Buffer.add(edit self, offset: Int, items: [Item], source: Str) -> Report 
   if offset < 0 or offset > Int.max_value() - items.size { fail :out_of_range }
 
   late = (@front - offset).clamp(0, items.size)
-  @pieces.fill(offset + late, items[late..], source)
+  start = offset + late
+  usable = items[late..]
+  conflicts = @pieces.differences(start, usable)
+  match @policy {
+    :first_wins => {}
+    :last_wins => @pieces.erase(Span { start, end: start + usable.size })
+    :reject => if not conflicts.is_empty() { fail :conflicts(conflicts) }
+  }
+
+  @pieces.fill(start, usable, source)
   if not items.is_empty() { @end = max(@end, offset + items.size) }
-  Report { late }
+  Report { conflicts, late }
 }
 
 // Removes and returns the items from the front up to the first hole, which may be no items.

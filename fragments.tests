@@ -5,7 +5,7 @@ fn stretch(start: Int, end: Int, source: Str) -> Stretch {
 }
 
 test "fragments that arrive out of order are handed over in order" {
-  var buffer = Buffer<u8>.new()
+  var buffer = Buffer<u8>.new(each(Policy.all))
   _ = buffer.add(4, "ef", "north")
   expect buffer.hand_over().items.is_empty()
 
@@ -19,7 +19,7 @@ test "fragments that arrive out of order are handed over in order" {
 }
 
 test "a fragment fills the gaps around what's there" {
-  var buffer = Buffer<u8>.new()
+  var buffer = Buffer<u8>.new(:first_wins)
   _ = buffer.add(1, "B", "north")
   _ = buffer.add(3, "D", "north")
   _ = buffer.add(0, "abcde", "south")
@@ -30,7 +30,7 @@ test "a fragment fills the gaps around what's there" {
 }
 
 test "what was handed over is never revised" {
-  var buffer = Buffer<u8>.new()
+  var buffer = Buffer<u8>.new(each(Policy.all))
   _ = buffer.add(0, "abc", "north")
   _ = buffer.hand_over()
   expect buffer.add(0, "X", "south") == Report { late: 1 }
@@ -39,7 +39,7 @@ test "what was handed over is never revised" {
 }
 
 test "any offset is either stored or rejected" {
-  var buffer = Buffer<u8>.new()
+  var buffer = Buffer<u8>.new(each(Policy.all))
   expect buffer.add(
     each(-1, Int.min_value(), Int.max_value() - 1),
     "ab",
@@ -50,7 +50,7 @@ test "any offset is either stored or rejected" {
 }
 
 test "holes are listed up to the farthest item" {
-  var buffer = Buffer<u8>.new()
+  var buffer = Buffer<u8>.new(each(Policy.all))
   expect buffer.holes().is_empty()
 
   _ = buffer.add(2, "cd", "north")
@@ -60,13 +60,13 @@ test "holes are listed up to the farthest item" {
 }
 
 test "an empty fragment says nothing about where the sequence ends" {
-  var buffer = Buffer<u8>.new()
+  var buffer = Buffer<u8>.new(each(Policy.all))
   expect buffer.add(9, "", "north") == Report {}
   expect buffer.end == 0 and buffer.holes().is_empty()
 }
 
 test "neighbors from one source are one stretch, which is handed over with its items" {
-  var buffer = Buffer<u8>.new()
+  var buffer = Buffer<u8>.new(:first_wins)
   _ = buffer.add(2, "cd", "north")
   _ = buffer.add(0, "ab", "north")
   _ = buffer.add(3, "de", "south")
@@ -75,4 +75,68 @@ test "neighbors from one source are one stretch, which is handed over with its i
     == [stretch(0, 4, "north"), stretch(4, 5, "south"), stretch(6, 7, "south")]
   expect buffer.hand_over().stretches == [stretch(0, 4, "north"), stretch(4, 5, "south")]
   expect "{buffer.stretches()}" == "[6..7 from south]"
+}
+
+// Holds "abcd" from north and "ef" from south, starting at 1.
+fn two_sources(policy: Policy) -> Buffer<u8> {
+  var buffer = Buffer<u8>.new(policy)
+  _ = buffer.add(1, "abcd", "north") catch _ { panic("nothing overlaps") }
+  _ = buffer.add(5, "ef", "south") catch _ { panic("nothing overlaps") }
+  buffer
+}
+
+test "conflicts are only where items differ, and name who was there" {
+  var buffer = two_sources(each(:first_wins, :last_wins))
+  report = buffer.add(0, "_AbCDEfg", "west")
+  expect report.conflicts
+    == [stretch(1, 2, "north"), stretch(3, 5, "north"), stretch(5, 6, "south")]
+  expect buffer.hand_over().items
+    == if buffer.policy == :first_wins { "_abcdefg" } else { "_AbCDEfg" }
+}
+
+test "a fragment that agrees is accepted under every policy" {
+  var buffer = two_sources(each(Policy.all))
+  expect buffer.add(0, "_abcdefg", "west") == Report {}
+  expect buffer.hand_over().items == "_abcdefg"
+}
+
+test "when the last wins, it takes the middle of a stretch, even where it agrees" {
+  var buffer = two_sources(:last_wins)
+  expect buffer.add(2, "bC", "west").conflicts == [stretch(3, 4, "north")]
+  expect buffer.stretches() == [
+    stretch(1, 2, "north"),
+    stretch(2, 4, "west"),
+    stretch(4, 5, "north"),
+    stretch(5, 7, "south"),
+  ]
+}
+
+test "a rejected fragment changes nothing, even where it would have filled a hole" {
+  var buffer = two_sources(:reject)
+  before = buffer
+  expect buffer.add(0, "_abcdeFgh", "west") fails :conflicts([
+    Stretch { span: Span { start: 6, end: 7 }, .. },
+  ])
+  expect buffer.stretches() == before.stretches() and buffer.holes() == before.holes()
+  expect buffer.get(6) == 'f' and buffer.end == 7
+}
+
+test "a rejection says why" {
+  expect "{Rejection.conflicts([stretch(6, 7, "south")])}"
+    == "the fragment disagrees with [6..7 from south]"
+  expect "{Rejection.out_of_range}" == "the fragment starts before 0, or ends past the largest Int"
+}
+
+test "a NaN conflicts with a number, but not with another NaN" {
+  nan = 0.0 / 0.0
+  var samples = Buffer<F64>.new(:first_wins)
+  _ = samples.add(0, [nan, nan, 1.0], "tape")
+  expect samples.add(0, [nan, 1.0, nan], "disk").conflicts == [stretch(1, 3, "tape")]
+}
+
+test "items can own memory" {
+  var lines = Buffer<Text>.new(:last_wins)
+  _ = lines.add(0, ["one", "too", "three"], "draft")
+  expect lines.add(1, ["two"], "proof").conflicts == [stretch(1, 2, "draft")]
+  expect lines.hand_over().items.join(" ") == "one two three"
 }

@@ -11,6 +11,11 @@ pub fn Piece.end(self) -> Int { @start + @items.size }
 
 pub fn Piece.span(self) -> Span { Span { start: @start, end: @end() } }
 
+// Returns a copy of some of the items. A list that was only truncated would keep all its memory.
+fn Piece.part(self, start: Int, end: Int) -> Piece<Item> {
+  Piece { start, items: @items[start - @start..end - @start], source: @source }
+}
+
 // No piece is empty, and no two overlap.
 pub type Pieces<Item: Copy + Owned> {
   // Keyed by end, so that one search finds the piece that's at a position, or else the next one.
@@ -56,10 +61,56 @@ pub fn Pieces.stretches_from(self, start: Int) -> List<Stretch> {
   stretches
 }
 
+// Returns where the stored items differ from these ones, with the stored items' sources.
+pub fn Pieces.differences<Item: Equal + Copy + Owned>(
+  self,
+  start: Int,
+  items: [Item],
+) -> List<Stretch> {
+  end = start + items.size
+  var differences = List<Stretch>()
+  for entry in @by_end.iter().greater_than(start) {
+    piece = entry.value
+    if piece.start >= end { break }
+
+    low = max(start, piece.start)
+    high = min(end, piece.end())
+    stored = piece.items[low - piece.start..high - piece.start]
+    offered = items[low - start..high - start]
+    if stored == offered { continue }
+
+    for index, item in stored {
+      if differ(item, offered[index]) {
+        add_stretch(
+          edit differences,
+          Span { start: low + index, end: low + index + 1 },
+          piece.source,
+        )
+      }
+    }
+  }
+
+  differences
+}
+
+// A NaN isn't equal to itself, so with `!=` alone, a repeated fragment could conflict with itself.
+fn differ<Item: Equal>(a: Item, b: Item) -> Bool { a != b and (a == a or b == b) }
+
 // Stores those of the items whose positions are empty.
 pub fn Pieces.fill(edit self, start: Int, items: [Item], source: Str) {
   for gap in @gaps(Span { start, end: start + items.size }) {
     @insert(Piece { start: gap.start, items: items[gap.start - start..gap.end - start], source })
+  }
+}
+
+// Removes the items in a span.
+pub fn Pieces.erase(edit self, span: Span) {
+  if span.start >= span.end { return }
+
+  while @first_ending_after(span.start) is some(next) and next.start < span.end {
+    piece = @remove(next.end())
+    if piece.start < span.start { @insert(piece.part(piece.start, span.start)) }
+    if piece.end() > span.end { @insert(piece.part(span.end, piece.end())) }
   }
 }
 
