@@ -23,6 +23,7 @@ pub type Policy =
 pub data Report {
   conflicts: List<Stretch> = [],  // Where it differed from held items, and who had supplied those.
   late: Size = 0,  // How many of its items were trimmed, as their positions had been handed over.
+  past_end: Size = 0,  // How many were trimmed, as they lie past the declared length.
 }
 
 // Why a fragment was rejected. The buffer is as it was.
@@ -37,6 +38,20 @@ Rejection is Shown {
   }
 }
 
+// Why a length was refused. The buffer is as it was.
+pub type LengthError =
+  | already_declared(Int)  // It isn't the length that was declared before.
+  | before_front(Int)      // It's less than the number of items that have been handed over.
+
+LengthError is Shown {
+  fn text(self) -> Text {
+    match self {
+      :already_declared(length) => "the length was already declared as {length}"
+      :before_front(front) => "the length can't be less than {front}"
+    }
+  }
+}
+
 // The next part of the sequence, whose first item is at offset.
 pub data Prefix<Item: Owned> { offset: Int, items: List<Item>, stretches: List<Stretch> }
 
@@ -44,11 +59,12 @@ pub type Buffer<Item: Equal + Copy + Owned> {
   pub readonly policy: Policy,
   pub readonly front: Int,  // Everything before this position has been handed over.
   pub readonly end: Int,    // How far the sequence is known to reach.
+  is_end_declared: Bool,    // Until it is, the end is that of the farthest fragment.
   pieces: Pieces<Item>,
 }
 
 pub fn Buffer.new(policy: Policy) -> Buffer<Item> {
-  Buffer { policy, front: 0, end: 0, pieces: Pieces.new() }
+  Buffer { policy, front: 0, end: 0, is_end_declared: false, pieces: Pieces.new() }
 }
 
 // Returns the item at a position, if it has arrived and hasn't been handed over.
@@ -59,6 +75,14 @@ pub fn Buffer.source_at(self, position: Int) -> Text? { @pieces.source_at(positi
 
 // The number of items that are waiting to be handed over.
 pub fn Buffer.held_count(self) -> Size { @pieces.item_count }
+
+// Returns the total length, if it has been declared.
+pub fn Buffer.length(self) -> Int? {
+  if @is_end_declared { @end } else { none }
+}
+
+// Whether the length has been declared, and every item has been handed over.
+pub fn Buffer.is_finished(self) -> Bool { @length() == @front }
 
 // Returns the ranges that are still missing between the front and the end, in order.
 pub fn Buffer.holes(self) -> List<Span> { @pieces.gaps(Span { start: @front, end: @end }) }
@@ -71,8 +95,9 @@ pub fn Buffer.add(edit self, offset: Int, items: [Item], source: Str) -> Report 
   if offset < 0 or offset > Int.max_value() - items.size { fail :out_of_range }
 
   late = (@front - offset).clamp(0, items.size)
+  past_end = if @is_end_declared { (offset + items.size - @end).clamp(0, items.size) } else { 0 }
   start = offset + late
-  usable = items[late..]
+  usable = items[late..items.size - past_end]
   conflicts = @pieces.differences(start, usable)
   match @policy {
     :first_wins => {}
@@ -81,8 +106,19 @@ pub fn Buffer.add(edit self, offset: Int, items: [Item], source: Str) -> Report 
   }
 
   @pieces.fill(start, usable, source)
-  if not items.is_empty() { @end = max(@end, offset + items.size) }
-  Report { conflicts, late }
+  if not usable.is_empty() { @end = max(@end, start + usable.size) }
+  Report { conflicts, late, past_end }
+}
+
+// Declares the total length of the sequence. Any items that are held past it are cut off, and the
+// result says which. Declaring the same length again does nothing.
+pub fn Buffer.declare_length(edit self, length: Int) -> List<Stretch> fails LengthError {
+  if @is_end_declared and length != @end { fail :already_declared(@end) }
+  if length < @front { fail :before_front(@front) }
+
+  @end = length
+  @is_end_declared = true
+  @pieces.truncate(length)
 }
 
 // Removes and returns the items from the front up to the first hole, which may be no items.

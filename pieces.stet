@@ -114,6 +114,13 @@ pub fn Pieces.erase(edit self, span: Span) {
   }
 }
 
+// Removes the items from a position on, and says which there were.
+pub fn Pieces.truncate(edit self, start: Int) -> List<Stretch> {
+  removed = @stretches_from(start)
+  @erase(Span { start, end: Int.max_value() })
+  removed
+}
+
 // Removes and returns the first piece, provided that it starts at this position.
 pub fn Pieces.pop_at(edit self, position: Int) -> Piece<Item>? {
   first = try @by_end.first()
