@@ -19,9 +19,14 @@ pub type Policy =
   | last_wins   // Replace them, and credit the new source even where the items are the same.
   | reject      // Keep them, and reject the whole fragment if any of them differs.
 
+// The most items that a buffer holds between calls. With no room at all, it could never advance.
+pub type Capacity = Int where it >= 1
+
 // What happened to a fragment that was accepted.
 pub data Report {
   conflicts: List<Stretch> = [],  // Where it differed from held items, and who had supplied those.
+  // What was dropped for lack of space, which may include its own items.
+  dropped: List<Stretch> = [],
   late: Size = 0,  // How many of its items were trimmed, as their positions had been handed over.
   past_end: Size = 0,  // How many were trimmed, as they lie past the declared length.
 }
@@ -57,14 +62,16 @@ pub data Prefix<Item: Owned> { offset: Int, items: List<Item>, stretches: List<S
 
 pub type Buffer<Item: Equal + Copy + Owned> {
   pub readonly policy: Policy,
+  pub readonly capacity: Capacity?,
   pub readonly front: Int,  // Everything before this position has been handed over.
   pub readonly end: Int,    // How far the sequence is known to reach.
   is_end_declared: Bool,    // Until it is, the end is that of the farthest fragment.
   pieces: Pieces<Item>,
 }
 
-pub fn Buffer.new(policy: Policy) -> Buffer<Item> {
-  Buffer { policy, front: 0, end: 0, is_end_declared: false, pieces: Pieces.new() }
+// Returns an empty buffer. If it has no capacity, it never drops anything.
+pub fn Buffer.new(policy: Policy, capacity: Capacity? = none) -> Buffer<Item> {
+  Buffer { policy, capacity, front: 0, end: 0, is_end_declared: false, pieces: Pieces.new() }
 }
 
 // Returns the item at a position, if it has arrived and hasn't been handed over.
@@ -107,7 +114,8 @@ pub fn Buffer.add(edit self, offset: Int, items: [Item], source: Str) -> Report 
 
   @pieces.fill(start, usable, source)
   if not usable.is_empty() { @end = max(@end, start + usable.size) }
-  Report { conflicts, late, past_end }
+  dropped = if @capacity is some(capacity) { @pieces.keep_nearest(capacity) } else { [] }
+  Report { conflicts, dropped, late, past_end }
 }
 
 // Declares the total length of the sequence. Any items that are held past it are cut off, and the

@@ -121,6 +121,11 @@ pub fn Pieces.truncate(edit self, start: Int) -> List<Stretch> {
   removed
 }
 
+// Removes the farthest items until no more than `count` are left, and says which they were.
+pub fn Pieces.keep_nearest(edit self, count: Size) -> List<Stretch> {
+  if @item_count <= count { [] } else { @truncate(@start_of_farthest(@item_count - count)) }
+}
+
 // Removes and returns the first piece, provided that it starts at this position.
 pub fn Pieces.pop_at(edit self, position: Int) -> Piece<Item>? {
   first = try @by_end.first()
@@ -130,6 +135,18 @@ pub fn Pieces.pop_at(edit self, position: Int) -> Piece<Item>? {
 fn Pieces.first_ending_after(self, position: Int) -> read Piece<Item>? {
   var later = @by_end.iter().greater_than(position)
   (try later.next()).value
+}
+
+// Returns the position from which on there are exactly `count` items.
+fn Pieces.start_of_farthest(self, count: Size) -> Int {
+  var wanted = count
+  for entry in @by_end.iter().descending() {
+    piece = entry.value
+    if wanted <= piece.items.size { return piece.end() - wanted }
+    wanted -= piece.items.size
+  }
+
+  panic("there are that many items")
 }
 
 fn Pieces.insert(edit self, take piece: Piece<Item>) {
