@@ -1,0 +1,216 @@
+// Compares the package with a plain version that has a slot for each position. The plain version is
+// written from SPEC.md and NOTES.md, and calls none of the package's code.
+import fragments { Buffer, Capacity, Policy, Report, Span, Stretch }
+
+data Slot { item: u8, source: Text }
+
+data Model {
+  policy: Policy,
+  capacity: Int?,
+  slots: List<Slot?> = [],  // One for each position that's known to exist.
+  front: Int = 0,
+  length: Int? = none,
+}
+
+// Returns none if the fragment is rejected, and then has changed nothing.
+fn Model.add(edit self, offset: Int, items: [u8], source: Str) -> Report? {
+  var report = Report { conflicts: @conflicts(offset, items) }
+  if @policy == :reject and not report.conflicts.is_empty() { return none }
+
+  for index, item in items {
+    position = offset + index
+    if position < @front {
+      report.late += 1
+    } else if @length is some(length) and position >= length {
+      report.past_end += 1
+    } else {
+      @slots.grow_to(position + 1, none)
+      if @slots[position] is none or @policy == :last_wins {
+        @slots[position] = Slot { item, source }
+      }
+    }
+  }
+
+  var kept = 0, dropped = List<(Int, Text)>()
+  for position in @front..@slots.size {
+    slot = @slots[position] else continue
+    if kept == @capacity {
+      dropped.push((position, slot.source))
+      @slots[position] = none
+    } else {
+      kept += 1
+    }
+  }
+
+  report.dropped = joined(dropped)
+  report
+}
+
+fn Model.conflicts(self, offset: Int, items: [u8]) -> List<Stretch> {
+  var found = List<(Int, Text)>()
+  for index, item in items {
+    if @slot(offset + index) is some(slot) and slot.item != item {
+      found.push((offset + index, slot.source))
+    }
+  }
+
+  joined(found)
+}
+
+// Returns none if the length is refused.
+fn Model.declare_length(edit self, length: Int) -> List<Stretch>? {
+  if length < @front or (@length else length) != length { return none }
+
+  cut = @stretches(length, @slots.size)
+  @slots.truncate(length)
+  @slots.grow_to(length, none)
+  @length = length
+  cut
+}
+
+fn Model.hand_over(edit self) -> List<u8> {
+  var items = List<u8>()
+  while @slot(@front) is some(slot) {
+    items.push(slot.item)
+    @front += 1
+  }
+
+  items
+}
+
+fn Model.slot(self, position: Int) -> Slot? {
+  if @front <= position < @slots.size { @slots[position] } else { none }
+}
+
+fn Model.stretches(self, start: Int, end: Int) -> List<Stretch> {
+  var found = List<(Int, Text)>()
+  for position in start..end {
+    if @slots[position] is some(slot) { found.push((position, slot.source)) }
+  }
+
+  joined(found)
+}
+
+fn Model.holes(self) -> List<Span> {
+  var found = List<(Int, Text)>()
+  for position in @front..@slots.size {
+    if @slots[position] is none { found.push((position, "")) }
+  }
+
+  joined(found).map(stretch => stretch.span)
+}
+
+// Turns single positions into the longest stretches that they make.
+fn joined(positions: [(Int, Text)]) -> List<Stretch> {
+  var stretches = List<Stretch>(), first = 0
+  for index, (position, source) in positions {
+    if positions.get(index + 1) is some(next) and next.0 == position + 1 and next.1 == source {
+      continue
+    }
+
+    stretches.push(Stretch { span: Span { start: positions[first].0, end: position + 1 }, source })
+    first = index + 1
+  }
+
+  stretches
+}
+
+// A buffer and its model, which are given the same calls and have to give the same answers.
+data Pair { buffer: Buffer<u8>, model: Model }
+
+fn Pair.new(policy: Policy, capacity: Capacity?) -> Pair {
+  Pair { buffer: Buffer.new(policy, capacity), model: Model { policy, capacity } }
+}
+
+fn Pair.add(edit self, offset: Int, items: [u8], source: Str) {
+  conflicts = @model.conflicts(offset, items)
+  expected = @model.add(offset, items, source)
+  report = @buffer.add(offset, items, source) catch rejection {
+    expect expected is none and rejection == :conflicts(conflicts)
+    return
+  }
+
+  expect expected == report
+}
+
+fn Pair.declare_length(edit self, length: Int) {
+  expected = @model.declare_length(length)
+  cut = @buffer.declare_length(length) catch _ {
+    expect expected is none
+    return
+  }
+
+  expect expected == cut
+}
+
+fn Pair.hand_over(edit self) {
+  prefix = @buffer.hand_over()
+  expect prefix.offset == @model.front
+  expect prefix.items == @model.hand_over()
+  expect prefix.stretches == @model.stretches(prefix.offset, @model.front)
+}
+
+fn Pair.expect_same_state(self) {
+  expect @buffer.front == @model.front and @buffer.end == @model.slots.size
+  expect @buffer.length() == @model.length
+  expect @buffer.is_finished() == (@model.length == @model.front)
+  expect @buffer.holes() == @model.holes()
+  expect @buffer.stretches() == @model.stretches(@model.front, @model.slots.size)
+  expect @buffer.held_count() == @model.slots[@model.front..].count(slot => slot is not none)
+}
+
+fn Pair.expect_same_items(self) {
+  for position in -1..=@model.slots.size {
+    expect @buffer.get(position) == @model.slot(position)?.item
+    expect @buffer.source_at(position) == @model.slot(position)?.source
+  }
+}
+
+// With so few positions, items and sources, fragments often touch, overlap, agree and disagree.
+type Position = Int where 0 <= it <= 20
+type Bit = u8 where it <= 1
+type Bits = List<Bit> where it.size <= 8
+type Source = north | south
+type SmallCapacity = Int where 1 <= it <= 10
+type Step = add(Position, Bits, Source) | declare_length(Position) | hand_over
+
+test "any calls give the plain version's answers" (
+  policy: Policy,
+  capacity: SmallCapacity?,
+  steps: List<Step>,
+) {
+  var pair = Pair.new(policy, capacity)
+  for step in steps {
+    match step {
+      :add(offset, bits, source) => pair.add(offset, bits.map(bit => u8(bit)), source.name)
+      :declare_length(length) => pair.declare_length(length)
+      :hand_over => pair.hand_over()
+    }
+
+    pair.expect_same_state()
+    pair.expect_same_items()
+  }
+}
+
+test "so do all runs of three fragments over four positions" {
+  var fragments = List<(Int, List<u8>)>()
+  for offset in 0..4 {
+    for size in 1..=4 - offset {
+      for item in "ab".bytes { fragments.push((offset, List.filled(size, item))) }
+    }
+  }
+
+  empty = Pair.new(each(Policy.all), each(none, 2))
+  for first in fragments {
+    for second in fragments {
+      for third in fragments {
+        var pair = copy empty
+        pair.add(first.0, first.1, "north")
+        pair.add(second.0, second.1, "south")
+        pair.add(third.0, third.1, "north")
+        pair.hand_over()
+        pair.expect_same_state()
+      }
+    }
+  }
+}
