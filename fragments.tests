@@ -220,3 +220,9 @@ test "a rejected fragment pushes nothing out" {
   expect buffer.add(0, "abX", "south") fails :conflicts(_)
   expect buffer.stretches() == [stretch(2, 4, "north")]
 }
+
+test "a conflict that crosses from one stored piece to the next is one range" {
+  var buffer = Buffer<u8>.new(:first_wins)
+  _ = buffer.add(0, "a".repeat(10_000), "north")
+  expect buffer.add(1, "b".repeat(9000), "south").conflicts == [stretch(1, 9001, "north")]
+}

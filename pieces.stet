@@ -4,6 +4,10 @@
 import sorted { SortedMap }
 import ./spans { Span, Stretch, add_stretch }
 
+// A longer fragment is stored as several pieces. Trimming a piece copies what's left of it, so this
+// bounds the cost of a small change to a large fragment.
+const max_piece_size = 4096
+
 // Consecutive items from one source.
 pub data Piece<Item: Copy + Owned> { start: Int, items: List<Item>, source: Text }
 
@@ -99,7 +103,7 @@ fn differ<Item: Equal>(a: Item, b: Item) -> Bool { a != b and (a == a or b == b)
 // Stores those of the items whose positions are empty.
 pub fn Pieces.fill(edit self, start: Int, items: [Item], source: Str) {
   for gap in @gaps(Span { start, end: start + items.size }) {
-    @insert(Piece { start: gap.start, items: items[gap.start - start..gap.end - start], source })
+    @write(gap.start, items[gap.start - start..gap.end - start], source)
   }
 }
 
@@ -147,6 +151,16 @@ fn Pieces.start_of_farthest(self, count: Size) -> Int {
   }
 
   panic("there are that many items")
+}
+
+// Stores items at positions that are empty.
+fn Pieces.write(edit self, start: Int, items: [Item], source: Str) {
+  var done = 0
+  while done < items.size {
+    size = min(max_piece_size, items.size - done)
+    @insert(Piece { start: start + done, items: items[done..done + size], source })
+    done += size
+  }
 }
 
 fn Pieces.insert(edit self, take piece: Piece<Item>) {

@@ -1,6 +1,7 @@
 // Compares the package with a plain version that has a slot for each position. The plain version is
 // written from SPEC.md and NOTES.md, and calls none of the package's code.
 import fragments { Buffer, Capacity, Policy, Report, Span, Stretch }
+import random
 
 data Slot { item: u8, source: Text }
 
@@ -213,4 +214,18 @@ test "so do all runs of three fragments over four positions" {
       }
     }
   }
+}
+
+test "so do fragments that are too long to be stored in one piece" {
+  var pair = Pair.new(each(Policy.all), each(none, 15_000)), rng = random.new(each(1, 2))
+  for _ in 0..20 {
+    offset = max(0, pair.model.front + rng.below(24_000) - 4000)
+    var items = List.filled_by(1 + rng.below(10_000), index => u8((offset + index) % 251))
+    if rng.below(3) == 0 { items[rng.below(items.size)] = 255 }
+    pair.add(offset, items, Source.all[rng.below(2)].name)
+    if rng.below(4) == 0 { pair.hand_over() }
+    pair.expect_same_state()
+  }
+
+  pair.expect_same_items()
 }
