@@ -1,8 +1,8 @@
 // A sparse sequence: items at some positions, and nothing at the others. It knows nothing about
 // policies, or about what has been handed over.
 
-import sorted { SortedMap }
-import ./spans { Span, Stretch, add_stretch }
+import sorted { Entry, Iter, SortedMap }
+import ./spans { Span, Stretch, add_stretch, are_apart, covers }
 
 // A longer fragment is stored as several pieces. Trimming a piece copies what's left of it, so this
 // bounds the cost of a small change to a large fragment.
@@ -20,43 +20,66 @@ fn Piece.part(self, start: Int, end: Int) -> Piece<Item> {
   Piece { start, items: @items[start - @start..end - @start], source: @source }
 }
 
-// No piece is empty, and no two overlap.
 pub type Pieces<Item: Copy + Owned> {
   // Keyed by end, so that one search finds the piece that's at a position, or else the next one.
   by_end: SortedMap<Int, Piece<Item>>,
   pub readonly item_count: Size,
 }
+  claim @by_end.is_valid() and are_sound(@by_end.entries())
+  claim @item_count == @by_end.entries().sum(entry => entry.value.items.size)
 
-pub fn Pieces.new() -> Pieces<Item> { Pieces { by_end: SortedMap.new(), item_count: 0 } }
+pub fn Pieces.new() -> Pieces<Item> {
+  claim result.item_count == 0 and every position: Int { result.at(position) is none }
+
+  Pieces { by_end: SortedMap.new(), item_count: 0 }
+}
 
 pub fn Pieces.get(self, position: Int) -> Item? {
+  claim identical(result, @at(position)?.item)
+
   piece = try @first_ending_after(position)
   if piece.start <= position { piece.items[position - piece.start] } else { none }
 }
 
 pub fn Pieces.source_at(self, position: Int) -> Text? {
+  claim result == @at(position)?.source
+
   piece = try @first_ending_after(position)
   if piece.start <= position { piece.source } else { none }
 }
 
 // Returns the parts of a span that have no items, in order.
 pub fn Pieces.gaps(self, span: Span) -> List<Span> {
-  var gaps = List<Span>(), position = span.start
-  for entry in @by_end.iter().greater_than(span.start) {
-    piece = entry.value
-    if piece.start >= span.end { break }
-    if position < piece.start { gaps.push(Span { start: position, end: piece.start }) }
-    position = piece.end()
+  claim are_apart(result)
+  claim every gap in result { span.start <= gap.start and gap.end <= span.end }
+  claim every position: Int {
+    covers(result, position) == (span.has(position) and @at(position) is none)
   }
 
-  if position < span.end { gaps.push(Span { start: position, end: span.end }) }
+  var gaps = List<Span>(), reached = span.start
+  for entry in @ending_after(span.start) {
+    invariant reached >= span.start and @has_left(_rest.entries(), reached)
+    invariant are_apart(gaps)
+    invariant every gap in gaps { span.start <= gap.start and gap.end < min(reached, span.end) }
+    invariant every position: Int {
+      covers(gaps, position)
+        == (span.has(position) and position < reached and @at(position) is none)
+    }
+
+    piece = entry.value
+    if piece.start >= span.end { break }
+    if reached < piece.start { gaps.push(Span { start: reached, end: piece.start }) }
+    reached = piece.end()
+  }
+
+  if reached < span.end { gaps.push(Span { start: reached, end: span.end }) }
   gaps
 }
 
 // Returns the sources of the items from a position on, in order.
 pub fn Pieces.stretches_from(self, start: Int) -> List<Stretch> {
   var stretches = List<Stretch>()
-  for entry in @by_end.iter().greater_than(start) {
+  for entry in @ending_after(start) {
     piece = entry.value
     span = Span { start: max(piece.start, start), end: piece.end() }
     add_stretch(edit stretches, span, piece.source)
@@ -73,7 +96,7 @@ pub fn Pieces.differences<Item: Equal + Copy + Owned>(
 ) -> List<Stretch> {
   end = start + items.size
   var differences = List<Stretch>()
-  for entry in @by_end.iter().greater_than(start) {
+  for entry in @ending_after(start) {
     piece = entry.value
     if piece.start >= end { break }
 
@@ -102,16 +125,41 @@ fn differ<Item: Equal>(a: Item, b: Item) -> Bool { a != b and (a == a or b == b)
 
 // Stores those of the items whose positions are empty.
 pub fn Pieces.fill(edit self, start: Int, items: [Item], source: Str) {
-  for gap in @gaps(Span { start, end: start + items.size }) {
+  proved require start >= 0
+  claim every position: Int {
+    identical(@at(position), (old self).at(position) else slot_of(start, items, source, position))
+  }
+
+  gaps = @gaps(Span { start, end: start + items.size })
+  for done, gap in gaps {
+    invariant every position: Int {
+      identical(
+        @at(position),
+        if covers(gaps[..done], position) {
+          slot_of(start, items, source, position)
+        } else {
+          (old self).at(position)
+        },
+      )
+    }
+
     @write(gap.start, items[gap.start - start..gap.end - start], source)
   }
 }
 
 // Removes the items in a span.
 pub fn Pieces.erase(edit self, span: Span) {
+  claim every position: Int {
+    identical(@at(position), if span.has(position) { none } else { (old self).at(position) })
+  }
+
   if span.start >= span.end { return }
 
   while @first_ending_after(span.start) is some(next) and next.start < span.end {
+    invariant every position: Int {
+      span.has(position) or identical(@at(position), (old self).at(position))
+    }
+
     piece = @remove(next.end())
     if piece.start < span.start { @insert(piece.part(piece.start, span.start)) }
     if piece.end() > span.end { @insert(piece.part(span.end, piece.end())) }
@@ -136,8 +184,22 @@ pub fn Pieces.pop_at(edit self, position: Int) -> Piece<Item>? {
   if first.value.start == position { @remove(first.key) } else { none }
 }
 
+fn Pieces.ending_after(self, position: Int) -> Iter<Int, Piece<Item>> {
+  claim result.is_valid() and not result.is_reversed() and @has_left(result.entries(), position)
+
+  @by_end.iter().greater_than(position)
+}
+
 fn Pieces.first_ending_after(self, position: Int) -> read Piece<Item>? {
-  var later = @by_end.iter().greater_than(position)
+  claim if result is some(piece) {
+    position < piece.end()
+      and identical(@by_end.value_of(piece.end()), some(piece))
+      and every other in position..piece.end() { identical(@at(other), piece.at(other)) }
+  } else {
+    every other: Int { other < position or @at(other) is none }
+  }
+
+  var later = @ending_after(position)
   (try later.next()).value
 }
 
@@ -155,8 +217,26 @@ fn Pieces.start_of_farthest(self, count: Size) -> Int {
 
 // Stores items at positions that are empty.
 fn Pieces.write(edit self, start: Int, items: [Item], source: Str) {
+  proved require start >= 0
+    and every position in start..start + items.size { @at(position) is none }
+  claim every position: Int {
+    identical(@at(position), slot_of(start, items, source, position) else (old self).at(position))
+  }
+
   var done = 0
   while done < items.size {
+    invariant 0 <= done <= items.size
+    invariant every position: Int {
+      identical(
+        @at(position),
+        if start <= position < start + done {
+          slot_of(start, items, source, position)
+        } else {
+          (old self).at(position)
+        },
+      )
+    }
+
     size = min(max_piece_size, items.size - done)
     @insert(Piece { start: start + done, items: items[done..done + size], source })
     done += size
@@ -164,12 +244,121 @@ fn Pieces.write(edit self, start: Int, items: [Item], source: Str) {
 }
 
 fn Pieces.insert(edit self, take piece: Piece<Item>) {
+  proved require piece.start >= 0 and piece.items.size > 0
+  proved require every position in piece.start..piece.start + piece.items.size {
+    @at(position) is none
+  }
+
+  claim @item_count == old @item_count + old piece.items.size
+  claim every position: Int {
+    identical(@at(position), (old piece).at(position) else (old self).at(position))
+  }
+
+  spec entries = @by_end.entries()
+  spec end = piece.start + piece.items.size
+  prove every entry in entries { entry.key <= piece.start or end <= entry.value.start } by {
+    prove entry.key <= piece.start
+      or end <= entry.value.start
+      or @at(max(piece.start, entry.value.start)) is none
+  }
+
   @item_count += piece.items.size
   _ = @by_end.put(piece.end(), piece)
 }
 
 fn Pieces.remove(edit self, end: Int) -> Piece<Item> {
+  proved require @by_end.value_of(end) is not none
+  claim identical(some(result), (old self).by_end.value_of(end))
+  claim result.start >= 0 and result.items.size > 0 and result.start + result.items.size == end
+  claim every position in result.start..end {
+    identical((old self).at(position), result.at(position))
+  }
+
+  claim every position: Int {
+    identical(
+      @at(position),
+      if result.start <= position < end { none } else { (old self).at(position) },
+    )
+  }
+
   piece = @by_end.remove(end) else panic("a piece ends there")
   @item_count -= piece.items.size
   piece
+}
+
+// The claims above are written in terms of these definitions, which are never compiled.
+
+// An item, and who supplied it.
+pub spec data Slot<Item> { item: Item, source: Text }
+
+// What's stored at a position.
+pub spec fn Pieces.at(self, position: Int) -> Slot<Item>? {
+  slot_among(@by_end.entries(), position)
+}
+
+pub spec fn Piece.at(self, position: Int) -> Slot<Item>? {
+  slot_of(@start, @items, @source, position)
+}
+
+// What a fragment has for a position.
+pub spec fn slot_of<Item: Copy + Owned>(
+  start: Int,
+  items: [Item],
+  source: Str,
+  position: Int,
+) -> Slot<Item>? {
+  if start <= position < start + items.size {
+    Slot { item: items[position - start], source }
+  } else {
+    none
+  }
+}
+
+spec fn slot_among<Item: Copy + Owned>(
+  entries: [Entry<Int, Piece<Item>>],
+  position: Int,
+) -> Slot<Item>? {
+  opaque
+  index = try entries.find_where(entry => entry.value.start <= position < entry.key)
+  entries[index].value.at(position)
+}
+
+// These are the pieces that end after a position, which are what a walk from there has left to
+// visit.
+spec fn Pieces.has_left(self, rest: [Entry<Int, Piece<Item>>], position: Int) -> Bool {
+  entries = @by_end.entries()
+  passed = entries.size - rest.size
+  passed >= 0
+    and identical(rest, entries[passed..])
+    and (every index in 0..passed { entries[index].key <= position })
+    and every index in passed..entries.size { position < entries[index].key }
+}
+
+// Each piece has items and is keyed by its end, and no two overlap.
+spec fn are_sound<Item: Copy + Owned>(entries: [Entry<Int, Piece<Item>>]) -> Bool {
+  (every entry in entries {
+    0 <= entry.value.start < entry.key and entry.key == entry.value.start + entry.value.items.size
+  })
+    and every j in 0..entries.size {
+      every i in 0..j { entries[i].key <= entries[j].value.start }
+    }
+}
+
+proof fn slot_comes_from_its_piece<Item: Copy + Owned>(
+  entries: [Entry<Int, Piece<Item>>],
+  index: Int,
+  position: Int,
+) {
+  require are_sound(entries), 0 <= index < entries.size
+
+  about slot_among(entries, position), entries[index]
+  claim if entries[index].value.start <= position < entries[index].key {
+    identical(slot_among(entries, position), entries[index].value.at(position))
+  }
+}
+
+proof fn slot_needs_a_piece<Item: Copy + Owned>(entries: [Entry<Int, Piece<Item>>], position: Int) {
+  about slot_among(entries, position)
+  claim slot_among(entries, position) is none
+    or any entry in entries { entry.value.start <= position < entry.key }
 }

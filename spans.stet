@@ -26,3 +26,16 @@ pub fn add_stretch(edit stretches: List<Stretch>, span: Span, source: Str) {
     stretches.push(Stretch { span, source })
   }
 }
+
+// These definitions are for claims, and are never compiled.
+
+pub spec fn covers(spans: [Span], position: Int) -> Bool {
+  any span in spans { span.start <= position < span.end }
+}
+
+// The spans are in order, none is empty, and no two touch.
+pub spec fn are_apart(spans: [Span]) -> Bool {
+  every j, span in spans {
+    span.start < span.end and every i in 0..j { spans[i].end < span.start }
+  }
+}
