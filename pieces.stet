@@ -2,7 +2,7 @@
 // policies, or about what has been handed over.
 
 import sorted { Entry, Iter, SortedMap }
-import ./spans { Span, Stretch, add_stretch, are_apart, covers }
+import ./spans { Span, Stretch, add_stretch, are_apart, are_joined, covers, end_by, source_in }
 
 // A longer fragment is stored as several pieces. Trimming a piece copies what's left of it, so this
 // bounds the cost of a small change to a large fragment.
@@ -78,11 +78,26 @@ pub fn Pieces.gaps(self, span: Span) -> List<Span> {
 
 // Returns the sources of the items from a position on, in order.
 pub fn Pieces.stretches_from(self, start: Int) -> List<Stretch> {
+  claim are_joined(result)
+  claim every position: Int {
+    source_in(result, position) == if position >= start { @at(position)?.source } else { none }
+  }
+
   var stretches = List<Stretch>()
+  spec var reached = start
   for entry in @ending_after(start) {
+    invariant reached >= start and @has_left(_rest.entries(), reached)
+    invariant reached == start or every other in _rest.entries() { reached <= other.value.start }
+    invariant are_joined(stretches) and end_by(stretches, reached)
+    invariant every position: Int {
+      source_in(stretches, position)
+        == if start <= position < reached { @at(position)?.source } else { none }
+    }
+
     piece = entry.value
     span = Span { start: max(piece.start, start), end: piece.end() }
     add_stretch(edit stretches, span, piece.source)
+    spec reached = span.end
   }
 
   stretches
@@ -94,30 +109,67 @@ pub fn Pieces.differences<Item: Equal + Copy + Owned>(
   start: Int,
   items: [Item],
 ) -> List<Stretch> {
-  end = start + items.size
+  claim are_joined(result)
+  claim every position: Int {
+    source_in(result, position) == conflict(@at(position), start, items, position)
+  }
+
   var differences = List<Stretch>()
+  spec var reached = start
   for entry in @ending_after(start) {
-    piece = entry.value
-    if piece.start >= end { break }
-
-    low = max(start, piece.start)
-    high = min(end, piece.end())
-    stored = piece.items[low - piece.start..high - piece.start]
-    offered = items[low - start..high - start]
-    if stored == offered { continue }
-
-    for index, item in stored {
-      if differ(item, offered[index]) {
-        add_stretch(
-          edit differences,
-          Span { start: low + index, end: low + index + 1 },
-          piece.source,
-        )
-      }
+    invariant reached >= start and @has_left(_rest.entries(), reached)
+    invariant reached == start or every other in _rest.entries() { reached <= other.value.start }
+    invariant are_joined(differences) and end_by(differences, reached)
+    invariant every position: Int {
+      source_in(differences, position)
+        == if position < reached { conflict(@at(position), start, items, position) } else { none }
     }
+
+    piece = entry.value
+    if piece.start >= start + items.size { break }
+    piece.add_differences(start, items, edit differences)
+    spec reached = piece.end()
   }
 
   differences
+}
+
+fn Piece.add_differences<Item: Equal + Copy + Owned>(
+  self,
+  start: Int,
+  items: [Item],
+  edit differences: List<Stretch>,
+) {
+  proved require start < @start + @items.size
+    and are_joined(differences)
+    and end_by(differences, max(start, @start))
+  claim are_joined(differences) and end_by(differences, @start + @items.size)
+  claim every position: Int {
+    source_in(differences, position)
+      == (conflict(@at(position), start, items, position) else source_in(old differences, position))
+  }
+
+  low = max(start, @start)
+  high = min(start + items.size, @end())
+
+  // Most overlaps agree, and comparing them whole is much faster.
+  if @items[low - @start..high - @start] == items[low - start..high - start] { return }
+
+  for position in low..high {
+    invariant are_joined(differences) and end_by(differences, position)
+    invariant every other: Int {
+      source_in(differences, other)
+        == if other < position {
+          conflict(@at(other), start, items, other) else source_in(old differences, other)
+        } else {
+          source_in(old differences, other)
+        }
+    }
+
+    if differ(@items[position - @start], items[position - start]) {
+      add_stretch(edit differences, Span { start: position, end: position + 1 }, @source)
+    }
+  }
 }
 
 // A NaN isn't equal to itself, so with `!=` alone, a repeated fragment could conflict with itself.
@@ -312,6 +364,21 @@ pub spec fn slot_of<Item: Copy + Owned>(
   } else {
     none
   }
+}
+
+// The source of what's stored at a position, if a fragment has a different item there. Two items
+// that aren't equal to themselves, as NaNs aren't, can't be shown to differ.
+pub spec fn conflict<Item: Equal + Copy + Owned>(
+  stored: Slot<Item>?,
+  start: Int,
+  items: [Item],
+  position: Int,
+) -> Text? {
+  slot = try stored
+  if not start <= position < start + items.size { return none }
+
+  item = items[position - start]
+  if item == slot.item or (item != item and slot.item != slot.item) { none } else { slot.source }
 }
 
 spec fn slot_among<Item: Copy + Owned>(

@@ -20,6 +20,13 @@ Stretch is Shown {
 
 // Adds a stretch after the others, and joins it to the last one if it continues that.
 pub fn add_stretch(edit stretches: List<Stretch>, span: Span, source: Str) {
+  proved require span.start < span.end and are_joined(stretches) and end_by(stretches, span.start)
+  claim are_joined(stretches) and end_by(stretches, span.end)
+  claim every position: Int {
+    source_in(stretches, position)
+      == if span.has(position) { some(source) } else { source_in(old stretches, position) }
+  }
+
   if edit stretches.last() is some(last) and last.span.end == span.start and last.source == source {
     last.span.end = span.end
   } else {
@@ -38,4 +45,29 @@ pub spec fn are_apart(spans: [Span]) -> Bool {
   every j, span in spans {
     span.start < span.end and every i in 0..j { spans[i].end < span.start }
   }
+}
+
+// The source that the stretches give for a position.
+pub spec fn source_in(stretches: [Stretch], position: Int) -> Text? {
+  last = try stretches.last()
+  if last.span.start <= position < last.span.end {
+    last.source
+  } else {
+    source_in(stretches[..stretches.size - 1], position)
+  }
+}
+
+// The stretches are in order, none is empty, and neighbors only touch if their sources differ.
+pub spec fn are_joined(stretches: [Stretch]) -> Bool {
+  (every stretch in stretches { stretch.span.start < stretch.span.end })
+    and every index in 1..stretches.size {
+      before = stretches[index - 1]
+      after = stretches[index]
+      before.span.end < after.span.start
+        or (before.span.end == after.span.start and before.source != after.source)
+    }
+}
+
+pub spec fn end_by(stretches: [Stretch], position: Int) -> Bool {
+  stretches.size == 0 or stretches[stretches.size - 1].span.end <= position
 }
