@@ -3,8 +3,8 @@
 
 pub module
 
-import ./pieces { Pieces }
-import ./spans { add_stretch }
+import ./pieces { Pieces, conflict, slot_of }
+import ./spans { add_stretch, are_apart, are_joined, covers, end_by, is_before, source_in }
 
 // The positions from `start` up to, but not including, `end`.
 pub type Span = spans.Span
@@ -68,20 +68,44 @@ pub type Buffer<Item: Equal + Copy + Owned> {
   is_end_declared: Bool,    // Until it is, the end is that of the farthest fragment.
   pieces: Pieces<Item>,
 }
+  claim 0 <= @front <= @end
+  claim every position: Int { @front <= position < @end or @pieces.at(position) is none }
+  claim if @capacity is some(capacity) { @pieces.item_count <= capacity }
+  claim every method {
+    @front >= old @front and @policy == old @policy and @capacity == old @capacity
+  }
+  claim every method {
+    if old @is_end_declared { @is_end_declared and @end == old @end }
+  }
 
 // Returns an empty buffer. If it has no capacity, it never drops anything.
 pub fn Buffer.new(policy: Policy, capacity: Capacity? = none) -> Buffer<Item> {
+  claim result.policy == policy and result.capacity == capacity
+  claim result.front == 0 and result.end == 0 and result.length() is none
+
   Buffer { policy, capacity, front: 0, end: 0, is_end_declared: false, pieces: Pieces.new() }
 }
 
 // Returns the item at a position, if it has arrived and hasn't been handed over.
-pub fn Buffer.get(self, position: Int) -> Item? { @pieces.get(position) }
+pub fn Buffer.get(self, position: Int) -> Item? {
+  claim identical(result, @at(position)?.item)
+
+  @pieces.get(position)
+}
 
 // Returns the source of the item that `get` returns.
-pub fn Buffer.source_at(self, position: Int) -> Text? { @pieces.source_at(position) }
+pub fn Buffer.source_at(self, position: Int) -> Text? {
+  claim result == @at(position)?.source
+
+  @pieces.source_at(position)
+}
 
 // The number of items that are waiting to be handed over.
-pub fn Buffer.held_count(self) -> Size { @pieces.item_count }
+pub fn Buffer.held_count(self) -> Size {
+  claim result == @pieces.count_in(0, Int.max_value())
+
+  @pieces.item_count
+}
 
 // Returns the total length, if it has been declared.
 pub fn Buffer.length(self) -> Int? {
@@ -92,13 +116,56 @@ pub fn Buffer.length(self) -> Int? {
 pub fn Buffer.is_finished(self) -> Bool { @length() == @front }
 
 // Returns the ranges that are still missing between the front and the end, in order.
-pub fn Buffer.holes(self) -> List<Span> { @pieces.gaps(Span { start: @front, end: @end }) }
+pub fn Buffer.holes(self) -> List<Span> {
+  claim are_apart(result)
+  claim every position: Int {
+    covers(result, position) == (@front <= position < @end and @at(position) is none)
+  }
+
+  @pieces.gaps(Span { start: @front, end: @end })
+}
 
 // Returns the sources of the items that are waiting to be handed over.
-pub fn Buffer.stretches(self) -> List<Stretch> { @pieces.stretches_from(@front) }
+pub fn Buffer.stretches(self) -> List<Stretch> {
+  claim are_joined(result)
+  claim every position: Int { source_in(result, position) == @at(position)?.source }
+
+  @pieces.stretches_from(@front)
+}
 
 // Adds a fragment whose first item belongs at offset.
 pub fn Buffer.add(edit self, offset: Int, items: [Item], source: Str) -> Report fails Rejection {
+  spec before = old self
+  spec is_in_range = offset >= 0 and offset + items.size <= Int.max_value()
+  spec disagrees = any position in offset..offset + items.size {
+    conflict(before.at(position), offset, items, position) is not none
+  }
+
+  claim succeeds == (is_in_range and not (before.policy == :reject and disagrees))
+  claim if fails { identical(self, before) }
+  claim if not is_in_range { fails :out_of_range }
+  claim if fails :conflicts(found) { before.has_conflicts(offset, items, found) }
+  claim if succeeds { before.has_conflicts(offset, items, result.conflicts) }
+
+  // Up to the first item that's dropped, the buffer holds what the policy chose. From there on it
+  // holds nothing, and the report lists all that it would have held.
+  claim if succeeds {
+    are_joined(result.dropped) and every position: Int {
+      chosen = before.choice(slot_of(offset, items, source, position), position)
+      if is_before(position, result.dropped) {
+        identical(@at(position), chosen) and source_in(result.dropped, position) is none
+      } else {
+        @at(position) is none and source_in(result.dropped, position) == chosen?.source
+      }
+    }
+  }
+
+  claim if succeeds { result.dropped.is_empty() or @capacity == @held_count() }
+  claim @front == before.front and @is_end_declared == before.is_end_declared
+  claim if succeeds and not @is_end_declared {
+    @end == if items.is_empty() { before.end } else { max(before.end, offset + items.size) }
+  }
+
   if offset < 0 or offset > Int.max_value() - items.size { fail :out_of_range }
 
   late = (@front - offset).clamp(0, items.size)
@@ -121,6 +188,23 @@ pub fn Buffer.add(edit self, offset: Int, items: [Item], source: Str) -> Report 
 // Declares the total length of the sequence. Any items that are held past it are cut off, and the
 // result says which. Declaring the same length again does nothing.
 pub fn Buffer.declare_length(edit self, length: Int) -> List<Stretch> fails LengthError {
+  claim succeeds == (length >= old @front and ((old self).length() else length) == length)
+  claim if succeeds {
+    @length() == length and @front == old @front
+  } else {
+    identical(self, old self)
+  }
+
+  claim if succeeds {
+    are_joined(result) and every position: Int {
+      if position < length {
+        identical(@at(position), (old self).at(position)) and source_in(result, position) is none
+      } else {
+        @at(position) is none and source_in(result, position) == (old self).at(position)?.source
+      }
+    }
+  }
+
   if @is_end_declared and length != @end { fail :already_declared(@end) }
   if length < @front { fail :before_front(@front) }
 
@@ -131,12 +215,72 @@ pub fn Buffer.declare_length(edit self, length: Int) -> List<Stretch> fails Leng
 
 // Removes and returns the items from the front up to the first hole, which may be no items.
 pub fn Buffer.hand_over(edit self) -> Prefix<Item> {
+  claim result.offset == old @front and @front == old @front + result.items.size
+  claim (old self).at(@front) is none
+  claim (old self).has_prefix(result)
+  claim every position: Int {
+    identical(@at(position), if position < @front { none } else { (old self).at(position) })
+  }
+
+  claim @end == old @end and @is_end_declared == old @is_end_declared
+
   var prefix = Prefix<Item> { offset: @front, items: [], stretches: [] }
   while @pieces.pop_at(@front) is some(piece) {
+    invariant prefix.offset == old @front
+      and @front == old @front + prefix.items.size
+      and @front <= @end
+    invariant (old self).has_prefix(prefix) and end_by(prefix.stretches, @front)
+    invariant @pieces.item_count <= old @pieces.item_count
+    invariant every position: Int {
+      identical(
+        @pieces.at(position),
+        if position < @front { none } else { (old self).at(position) },
+      )
+    }
+
+    prove (old self).at(piece.start + piece.items.size - 1) is not none
     @front = piece.end()
     add_stretch(edit prefix.stretches, piece.span(), piece.source)
     prefix.items.append(take piece.items)
   }
 
   prefix
+}
+
+// The claims above are written in terms of these definitions, which are never compiled.
+
+// An `item`, and the `source` that supplied it.
+pub type Slot<Item> = pieces.Slot<Item>
+
+// The item that's held at a position, and its source.
+pub spec fn Buffer.at(self, position: Int) -> Slot<Item>? { @pieces.at(position) }
+
+// What belongs at a position once a fragment has been accepted, given room for it.
+spec fn Buffer.choice(self, offered: Slot<Item>?, position: Int) -> Slot<Item>? {
+  if position < @front or (@is_end_declared and position >= @end) { return none }
+
+  match @policy {
+    :first_wins | :reject => @at(position) else offered
+    :last_wins => offered else @at(position)
+  }
+}
+
+// These are exactly the places where a fragment differs from what's held.
+spec fn Buffer.has_conflicts(self, offset: Int, items: [Item], conflicts: [Stretch]) -> Bool {
+  are_joined(conflicts) and every position: Int {
+    source_in(conflicts, position) == conflict(@at(position), offset, items, position)
+  }
+}
+
+// The buffer holds each of the prefix's items, from the source that the prefix gives for it.
+spec fn Buffer.has_prefix(self, prefix: Prefix<Item>) -> Bool {
+  end = prefix.offset + prefix.items.size
+  (every position in prefix.offset..end {
+    identical(@at(position)?.item, some(prefix.items[position - prefix.offset]))
+  })
+    and are_joined(prefix.stretches)
+    and every position: Int {
+      source_in(prefix.stretches, position)
+        == if prefix.offset <= position < end { @at(position)?.source } else { none }
+    }
 }

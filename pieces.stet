@@ -2,7 +2,9 @@
 // policies, or about what has been handed over.
 
 import sorted { Entry, Iter, SortedMap }
-import ./spans { Span, Stretch, add_stretch, are_apart, are_joined, covers, end_by, source_in }
+import ./spans {
+  Span, Stretch, add_stretch, are_apart, are_joined, covers, end_by, is_before, source_in,
+}
 
 // A longer fragment is stored as several pieces. Trimming a piece copies what's left of it, so this
 // bounds the cost of a small change to a large fragment.
@@ -26,12 +28,14 @@ pub type Pieces<Item: Copy + Owned> {
   pub readonly item_count: Size,
 }
   claim @by_end.is_valid() and are_sound(@by_end.entries())
-  claim @item_count == @by_end.entries().sum(entry => entry.value.items.size)
+  claim @item_count == count_among(@by_end.entries(), 0, Int.max_value())
 
 pub fn Pieces.new() -> Pieces<Item> {
   claim result.item_count == 0 and every position: Int { result.at(position) is none }
 
-  Pieces { by_end: SortedMap.new(), item_count: 0 }
+  by_end = SortedMap<Int, Piece<Item>>.new()
+  proof empty_range_counts_nothing(by_end.entries(), 0, Int.max_value())
+  Pieces { by_end, item_count: 0 }
 }
 
 pub fn Pieces.get(self, position: Int) -> Item? {
@@ -220,20 +224,75 @@ pub fn Pieces.erase(edit self, span: Span) {
 
 // Removes the items from a position on, and says which there were.
 pub fn Pieces.truncate(edit self, start: Int) -> List<Stretch> {
+  proved require start >= 0
+  claim every position: Int {
+    identical(@at(position), if position < start { (old self).at(position) } else { none })
+  }
+
+  claim are_joined(result)
+  claim every position: Int {
+    source_in(result, position)
+      == if position >= start { (old self).at(position)?.source } else { none }
+  }
+
+  claim @item_count == old @item_count - (old self).count_in(start, Int.max_value())
+
   removed = @stretches_from(start)
   @erase(Span { start, end: Int.max_value() })
+  proof {
+    spec before = (old self).by_end.entries()
+    spec after = @by_end.entries()
+    counts_add_up(before, 0, start, Int.max_value())
+    counts_add_up(after, 0, start, Int.max_value())
+    same_slots_count_the_same(before, after, 0, start)
+    empty_range_counts_nothing(after, start, Int.max_value())
+  }
+
   removed
 }
 
 // Removes the farthest items until no more than `count` are left, and says which they were.
 pub fn Pieces.keep_nearest(edit self, count: Size) -> List<Stretch> {
-  if @item_count <= count { [] } else { @truncate(@start_of_farthest(@item_count - count)) }
+  claim @item_count == min(count, old @item_count)
+  claim are_joined(result) and result.is_empty() == (old @item_count <= count)
+  claim every position: Int {
+    if is_before(position, result) {
+      identical(@at(position), (old self).at(position)) and source_in(result, position) is none
+    } else {
+      @at(position) is none and source_in(result, position) == (old self).at(position)?.source
+    }
+  }
+
+  if @item_count <= count { return [] }
+
+  dropped = @truncate(@start_of_farthest(@item_count - count))
+  proof spans.first_stretch_comes_first(dropped)
+  dropped
 }
 
 // Removes and returns the first piece, provided that it starts at this position.
-pub fn Pieces.pop_at(edit self, position: Int) -> Piece<Item>? {
+pub fn Pieces.pop_at(edit self, start: Int) -> Piece<Item>? {
+  proved require every position: Int { position >= start or @at(position) is none }
+  claim @item_count <= old @item_count
+  claim if result is some(piece) {
+    piece.start == start
+      and piece.items.size > 0
+      and (every position in start..start + piece.items.size {
+        identical((old self).at(position), piece.at(position))
+      })
+      and every position: Int {
+        identical(
+          @at(position),
+          if position < start + piece.items.size { none } else { (old self).at(position) },
+        )
+      }
+  } else {
+    identical(self, old self) and @at(start) is none
+  }
+
   first = try @by_end.first()
-  if first.value.start == position { @remove(first.key) } else { none }
+  prove @at(first.value.start) is not none
+  if first.value.start == start { @remove(first.key) } else { none }
 }
 
 fn Pieces.ending_after(self, position: Int) -> Iter<Int, Piece<Item>> {
@@ -257,11 +316,32 @@ fn Pieces.first_ending_after(self, position: Int) -> read Piece<Item>? {
 
 // Returns the position from which on there are exactly `count` items.
 fn Pieces.start_of_farthest(self, count: Size) -> Int {
+  proved require 0 < count <= @item_count
+  claim result >= 0 and @at(result) is not none and @count_in(result, Int.max_value()) == count
+
   var wanted = count
+  spec entries = @by_end.entries()
+  spec var reached = Int.max_value()
   for entry in @by_end.iter().descending() {
+    spec left = _rest.entries().size
+
+    invariant left <= entries.size and identical(_rest.entries(), entries[..left])
+    invariant reached
+      == if left < entries.size { entries[left].value.start } else { Int.max_value() }
+    invariant wanted > 0 and wanted == count - @count_in(reached, Int.max_value())
+
     piece = entry.value
+    spec start = max(piece.start, entry.key - wanted)
+    proof {
+      empty_range_counts_nothing(entries, entry.key, reached)
+      full_range_counts_its_size(entries, start, entry.key)
+      counts_add_up(entries, start, entry.key, reached)
+      counts_add_up(entries, start, reached, Int.max_value())
+    }
+
     if wanted <= piece.items.size { return piece.end() - wanted }
     wanted -= piece.items.size
+    spec reached = piece.start
   }
 
   panic("there are that many items")
@@ -315,7 +395,10 @@ fn Pieces.insert(edit self, take piece: Piece<Item>) {
   }
 
   @item_count += piece.items.size
+  spec start = piece.start
   _ = @by_end.put(piece.end(), piece)
+  prove are_sound(@by_end.entries())
+  proof filling_adds_to_the_count(entries, @by_end.entries(), start, end)
 }
 
 fn Pieces.remove(edit self, end: Int) -> Piece<Item> {
@@ -334,6 +417,8 @@ fn Pieces.remove(edit self, end: Int) -> Piece<Item> {
   }
 
   piece = @by_end.remove(end) else panic("a piece ends there")
+  prove are_sound(@by_end.entries())
+  proof filling_adds_to_the_count(@by_end.entries(), (old self).by_end.entries(), piece.start, end)
   @item_count -= piece.items.size
   piece
 }
@@ -379,6 +464,23 @@ pub spec fn conflict<Item: Equal + Copy + Owned>(
 
   item = items[position - start]
   if item == slot.item or (item != item and slot.item != slot.item) { none } else { slot.source }
+}
+
+// The number of positions in a range that have an item.
+pub spec fn Pieces.count_in(self, start: Int, end: Int) -> Int {
+  count_among(@by_end.entries(), start, end)
+}
+
+spec fn count_among<Item: Copy + Owned>(
+  entries: [Entry<Int, Piece<Item>>],
+  start: Int,
+  end: Int,
+) -> Int {
+  decreases end - start
+  claim result >= 0
+
+  if end <= start { return 0 }
+  count_among(entries, start, end - 1) + (if slot_among(entries, end - 1) is none { 0 } else { 1 })
 }
 
 spec fn slot_among<Item: Copy + Owned>(
@@ -428,4 +530,87 @@ proof fn slot_needs_a_piece<Item: Copy + Owned>(entries: [Entry<Int, Piece<Item>
   about slot_among(entries, position)
   claim slot_among(entries, position) is none
     or any entry in entries { entry.value.start <= position < entry.key }
+}
+
+proof fn counts_add_up<Item: Copy + Owned>(
+  entries: [Entry<Int, Piece<Item>>],
+  start: Int,
+  middle: Int,
+  end: Int,
+) {
+  require start <= middle <= end
+  decreases end - middle
+  claim count_among(entries, start, end)
+    == count_among(entries, start, middle) + count_among(entries, middle, end)
+
+  if middle < end { counts_add_up(entries, start, middle, end - 1) }
+}
+
+proof fn empty_range_counts_nothing<Item: Copy + Owned>(
+  entries: [Entry<Int, Piece<Item>>],
+  start: Int,
+  end: Int,
+) {
+  require every position in start..end { slot_among(entries, position) is none }
+  decreases end - start
+  claim count_among(entries, start, end) == 0
+
+  if start < end { empty_range_counts_nothing(entries, start, end - 1) }
+}
+
+proof fn full_range_counts_its_size<Item: Copy + Owned>(
+  entries: [Entry<Int, Piece<Item>>],
+  start: Int,
+  end: Int,
+) {
+  require start <= end, every position in start..end { slot_among(entries, position) is not none }
+  decreases end - start
+  claim count_among(entries, start, end) == end - start
+
+  if start < end { full_range_counts_its_size(entries, start, end - 1) }
+}
+
+proof fn same_slots_count_the_same<Item: Copy + Owned>(
+  a: [Entry<Int, Piece<Item>>],
+  b: [Entry<Int, Piece<Item>>],
+  start: Int,
+  end: Int,
+) {
+  require every position in start..end {
+    (slot_among(a, position) is none) == (slot_among(b, position) is none)
+  }
+
+  decreases end - start
+  claim count_among(a, start, end) == count_among(b, start, end)
+
+  if start < end { same_slots_count_the_same(a, b, start, end - 1) }
+}
+
+// Two lists differ only in a range, which is empty in the first and full in the second.
+proof fn filling_adds_to_the_count<Item: Copy + Owned>(
+  empty: [Entry<Int, Piece<Item>>],
+  full: [Entry<Int, Piece<Item>>],
+  start: Int,
+  end: Int,
+) {
+  require 0 <= start <= end <= Int.max_value()
+  require every position in 0..Int.max_value() {
+    if start <= position < end {
+      slot_among(empty, position) is none and slot_among(full, position) is not none
+    } else {
+      (slot_among(empty, position) is none) == (slot_among(full, position) is none)
+    }
+  }
+
+  claim count_among(full, 0, Int.max_value())
+    == count_among(empty, 0, Int.max_value()) + end - start
+
+  counts_add_up(empty, 0, start, end)
+  counts_add_up(empty, 0, end, Int.max_value())
+  counts_add_up(full, 0, start, end)
+  counts_add_up(full, 0, end, Int.max_value())
+  same_slots_count_the_same(empty, full, 0, start)
+  same_slots_count_the_same(empty, full, end, Int.max_value())
+  empty_range_counts_nothing(empty, start, end)
+  full_range_counts_its_size(full, start, end)
 }

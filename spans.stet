@@ -71,3 +71,20 @@ pub spec fn are_joined(stretches: [Stretch]) -> Bool {
 pub spec fn end_by(stretches: [Stretch], position: Int) -> Bool {
   stretches.size == 0 or stretches[stretches.size - 1].span.end <= position
 }
+
+pub spec fn is_before(position: Int, stretches: [Stretch]) -> Bool {
+  stretches.size == 0 or position < stretches[0].span.start
+}
+
+// The first stretch starts at the first position that has a source.
+pub proof fn first_stretch_comes_first(stretches: [Stretch]) {
+  require are_joined(stretches)
+  claim every position: Int {
+    if is_before(position, stretches) { source_in(stretches, position) is none }
+  }
+
+  claim stretches.size == 0 or source_in(stretches, stretches[0].span.start) is not none
+  claim stretches.size == 0 or stretches[0].span.start <= stretches[stretches.size - 1].span.start
+
+  if stretches.size > 0 { first_stretch_comes_first(stretches[..stretches.size - 1]) }
+}
