@@ -1,0 +1,63 @@
+// Claims about several calls, worded from the side of someone who is waiting for their data. They
+// don't mention how the buffer decides anything. Users of the package can't import this file.
+import ./fragments { Buffer, Capacity, Policy, Span }
+import ./spans
+
+pub type Call = send(Span, Text) | declare_length | hand_over
+
+// If every source tells the truth, then whatever the order, the repeats, the policy and the
+// capacity, no fragment is rejected or said to conflict, and what's handed over is the start of the
+// original. Once the buffer says that it's finished, that's all of the original.
+pub fn honest_sources_rebuild_the_original(
+  original: [u8],
+  policy: Policy,
+  capacity: Capacity?,
+  calls: [Call],
+) -> Bool {
+  claim succeeds and result
+
+  var buffer = Buffer<u8>.new(policy, capacity), rebuilt = List<u8>()
+  for call in calls {
+    invariant buffer.front <= buffer.end <= original.size and rebuilt == original[..buffer.front]
+    invariant (buffer.length() else original.size) == original.size
+    invariant every position in 0..original.size {
+      (buffer.at(position)?.item else original[position]) == original[position]
+    }
+
+    match call {
+      :send(span, source) => if original.slice(span.start, span.end) is some(items) {
+        report = buffer.add(span.start, items, source)
+        proof spans.first_stretch_comes_first(report.conflicts)
+        if not report.conflicts.is_empty() { return false }
+      }
+      :declare_length => _ = buffer.declare_length(original.size)
+      :hand_over => rebuilt.append(buffer.hand_over().items)
+    }
+  }
+
+  if buffer.is_finished() { rebuilt == original } else { original.starts_with(rebuilt) }
+}
+
+// A full buffer can't be jammed: sending the item at the front always gets something handed over.
+pub fn the_front_always_has_room(edit buffer: Buffer<u8>, item: u8) -> Bool {
+  require buffer.front < buffer.end and buffer.get(buffer.front) is none
+  claim succeeds and result
+
+  _ = buffer.add(buffer.front, [item], "repair")
+  not buffer.hand_over().items.is_empty()
+}
+
+// A generic function is only proved for the types that it's called with. These add items that own
+// memory, and items that may not equal themselves.
+
+pub fn use_with_texts(items: [Text]) { use_every_call(items) }
+
+pub fn use_with_floats(items: [F64]) { use_every_call(items) }
+
+fn use_every_call<Item: Equal + Copy + Owned>(items: [Item]) {
+  var buffer = Buffer<Item>.new(:reject)
+  _ = buffer.add(0, items, "source")
+  _ = buffer.declare_length(items.size)
+  _ = (buffer.get(0), buffer.source_at(0), buffer.held_count(), buffer.holes(), buffer.stretches())
+  _ = buffer.hand_over()
+}
