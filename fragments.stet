@@ -3,6 +3,8 @@
 
 pub module
 
+must only panic explicitly
+
 import ./pieces { Pieces, conflict, slot_of }
 import ./spans { add_stretch, are_apart, are_joined, covers, end_by, is_before, source_in }
 
@@ -161,6 +163,12 @@ pub fn Buffer.add(edit self, offset: Int, items: [Item], source: Str) -> Report 
   }
 
   claim if succeeds { result.dropped.is_empty() or @capacity == @held_count() }
+  claim if succeeds {
+    result.late == max(0, min(offset + items.size, @front) - offset)
+      and result.past_end
+        == if @is_end_declared { max(0, offset + items.size - max(offset, @end)) } else { 0 }
+  }
+
   claim @front == before.front and @is_end_declared == before.is_end_declared
   claim if succeeds and not @is_end_declared {
     @end == if items.is_empty() { before.end } else { max(before.end, offset + items.size) }

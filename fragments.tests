@@ -56,7 +56,10 @@ test "holes are listed up to the farthest item" {
   _ = buffer.add(2, "cd", "north")
   _ = buffer.add(7, "h", "north")
   expect buffer.holes() == [span(0, 2), span(4, 7)]
-  expect buffer.holes()[1].size() == 3 and "{buffer.holes()[1]}" == "4..7"
+
+  hole = buffer.holes()[1]
+  expect hole.size() == 3 and "{hole}" == "4..7"
+  expect hole.has(4) and hole.has(6) and not hole.has(3) and not hole.has(7)
 }
 
 test "an empty fragment says nothing about where the sequence ends" {
@@ -225,4 +228,9 @@ test "a conflict that crosses from one stored piece to the next is one range" {
   var buffer = Buffer<u8>.new(:first_wins)
   _ = buffer.add(0, "a".repeat(10_000), "north")
   expect buffer.add(1, "b".repeat(9000), "south").conflicts == [stretch(1, 9001, "north")]
+}
+
+test "the largest capacity is as good as none" {
+  var buffer = Buffer<u8>.new(:first_wins, capacity: Int.max_value())
+  expect buffer.add(0, "ab", "north") == Report {}
 }

@@ -12,6 +12,7 @@ const max_piece_size = 4096
 
 // Consecutive items from one source.
 pub data Piece<Item: Copy + Owned> { start: Int, items: List<Item>, source: Text }
+  where 0 <= start <= Int.max_value() - items.size
 
 pub fn Piece.end(self) -> Int { @start + @items.size }
 
@@ -19,6 +20,8 @@ pub fn Piece.span(self) -> Span { Span { start: @start, end: @end() } }
 
 // Returns a copy of some of the items. A list that was only truncated would keep all its memory.
 fn Piece.part(self, start: Int, end: Int) -> Piece<Item> {
+  require @start <= start <= end <= @end()
+
   Piece { start, items: @items[start - @start..end - @start], source: @source }
 }
 
@@ -113,6 +116,7 @@ pub fn Pieces.differences<Item: Equal + Copy + Owned>(
   start: Int,
   items: [Item],
 ) -> List<Stretch> {
+  require 0 <= start <= Int.max_value() - items.size
   claim are_joined(result)
   claim every position: Int {
     source_in(result, position) == conflict(@at(position), start, items, position)
@@ -144,9 +148,9 @@ fn Piece.add_differences<Item: Equal + Copy + Owned>(
   items: [Item],
   edit differences: List<Stretch>,
 ) {
-  proved require start < @start + @items.size
-    and are_joined(differences)
-    and end_by(differences, max(start, @start))
+  require 0 <= start <= Int.max_value() - items.size
+  require start < @end() and @start < start + items.size
+  proved require are_joined(differences) and end_by(differences, max(start, @start))
   claim are_joined(differences) and end_by(differences, @start + @items.size)
   claim every position: Int {
     source_in(differences, position)
@@ -181,7 +185,7 @@ fn differ<Item: Equal>(a: Item, b: Item) -> Bool { a != b and (a == a or b == b)
 
 // Stores those of the items whose positions are empty.
 pub fn Pieces.fill(edit self, start: Int, items: [Item], source: Str) {
-  proved require start >= 0
+  require 0 <= start <= Int.max_value() - items.size
   claim every position: Int {
     identical(@at(position), (old self).at(position) else slot_of(start, items, source, position))
   }
@@ -224,7 +228,7 @@ pub fn Pieces.erase(edit self, span: Span) {
 
 // Removes the items from a position on, and says which there were.
 pub fn Pieces.truncate(edit self, start: Int) -> List<Stretch> {
-  proved require start >= 0
+  require start >= 0
   claim every position: Int {
     identical(@at(position), if position < start { (old self).at(position) } else { none })
   }
@@ -252,7 +256,8 @@ pub fn Pieces.truncate(edit self, start: Int) -> List<Stretch> {
 }
 
 // Removes the farthest items until no more than `count` are left, and says which they were.
-pub fn Pieces.keep_nearest(edit self, count: Size) -> List<Stretch> {
+pub fn Pieces.keep_nearest(edit self, count: Int) -> List<Stretch> {
+  proved require count >= 0
   claim @item_count == min(count, old @item_count)
   claim are_joined(result) and result.is_empty() == (old @item_count <= count)
   claim every position: Int {
@@ -349,8 +354,8 @@ fn Pieces.start_of_farthest(self, count: Size) -> Int {
 
 // Stores items at positions that are empty.
 fn Pieces.write(edit self, start: Int, items: [Item], source: Str) {
-  proved require start >= 0
-    and every position in start..start + items.size { @at(position) is none }
+  require 0 <= start <= Int.max_value() - items.size
+  proved require every position in start..start + items.size { @at(position) is none }
   claim every position: Int {
     identical(@at(position), slot_of(start, items, source, position) else (old self).at(position))
   }
@@ -376,7 +381,7 @@ fn Pieces.write(edit self, start: Int, items: [Item], source: Str) {
 }
 
 fn Pieces.insert(edit self, take piece: Piece<Item>) {
-  proved require piece.start >= 0 and piece.items.size > 0
+  proved require piece.items.size > 0
   proved require every position in piece.start..piece.start + piece.items.size {
     @at(position) is none
   }
@@ -404,7 +409,7 @@ fn Pieces.insert(edit self, take piece: Piece<Item>) {
 fn Pieces.remove(edit self, end: Int) -> Piece<Item> {
   proved require @by_end.value_of(end) is not none
   claim identical(some(result), (old self).by_end.value_of(end))
-  claim result.start >= 0 and result.items.size > 0 and result.start + result.items.size == end
+  claim result.items.size > 0 and result.start + result.items.size == end
   claim every position in result.start..end {
     identical((old self).at(position), result.at(position))
   }

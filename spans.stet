@@ -1,7 +1,7 @@
 // Ranges of positions in the sequence.
 
 // The positions from start up to, but not including, end.
-pub data Span { start: Int, end: Int }
+pub data Span { start: Int, end: Int } where 0 <= start <= end
 
 pub fn Span.size(self) -> Int { @end - @start }
 
