@@ -103,7 +103,7 @@ pub fn Buffer.source_at(self, position: Int) -> Text? {
 }
 
 // The number of items that are waiting to be handed over.
-pub fn Buffer.held_count(self) -> Size {
+pub fn Buffer.held_count(self) -> Int {
   claim result == @pieces.count_in(0, Int.max_value())
 
   @pieces.item_count
@@ -181,6 +181,15 @@ pub fn Buffer.add(edit self, offset: Int, items: [Item], source: Str) -> Report 
   start = offset + late
   usable = items[late..items.size - past_end]
   conflicts = @pieces.differences(start, usable)
+
+  // If the list has any conflicts, its first position is one where the fragment disagrees.
+  proof {
+    spans.first_stretch_comes_first(conflicts)
+    prove conflicts.is_empty()
+      or conflict(@at(conflicts[0].span.start), offset, items, conflicts[0].span.start) is not none
+    prove disagrees == not conflicts.is_empty()
+  }
+
   match @policy {
     :first_wins => {}
     :last_wins => @pieces.erase(Span { start, end: start + usable.size })

@@ -30,7 +30,7 @@ fn Piece.part(self, start: Int, end: Int) -> Piece<Item> {
 pub type Pieces<Item: Copy + Owned> {
   // Keyed by end, so that one search finds the piece that's at a position, or else the next one.
   by_end: SortedMap<Int, Piece<Item>>,
-  pub readonly item_count: Size,
+  pub readonly item_count: Int,
 }
   claim @by_end.is_valid() and are_sound(@by_end.entries())
   claim @item_count == count_among(@by_end.entries(), 0, Int.max_value())
@@ -322,7 +322,7 @@ fn Pieces.first_ending_after(self, position: Int) -> read Piece<Item>? {
 }
 
 // Returns the position from which on there are exactly `count` items.
-fn Pieces.start_of_farthest(self, count: Size) -> Int {
+fn Pieces.start_of_farthest(self, count: Int) -> Int {
   proved require 0 < count <= @item_count
   claim result >= 0 and @at(result) is not none and @count_in(result, Int.max_value()) == count
 
@@ -393,19 +393,18 @@ fn Pieces.insert(edit self, take piece: Piece<Item>) {
     identical(@at(position), (old piece).at(position) else (old self).at(position))
   }
 
+  span = piece.span()
   spec entries = @by_end.entries()
-  spec end = piece.start + piece.items.size
-  prove every entry in entries { entry.key <= piece.start or end <= entry.value.start } by {
-    prove entry.key <= piece.start
-      or end <= entry.value.start
-      or @at(max(piece.start, entry.value.start)) is none
+  prove every entry in entries { entry.key <= span.start or span.end <= entry.value.start } by {
+    prove entry.key <= span.start
+      or span.end <= entry.value.start
+      or @at(max(span.start, entry.value.start)) is none
   }
 
-  @item_count += piece.items.size
-  spec start = piece.start
-  _ = @by_end.put(piece.end(), piece)
+  _ = @by_end.put(span.end, piece)
   prove are_sound(@by_end.entries())
-  proof filling_adds_to_the_count(entries, @by_end.entries(), start, end)
+  proof filling_adds_to_the_count(entries, @by_end.entries(), span.start, span.end)
+  @item_count += span.size()
 }
 
 fn Pieces.remove(edit self, end: Int) -> Piece<Item> {
@@ -484,7 +483,7 @@ spec fn count_among<Item: Copy + Owned>(
   end: Int,
 ) -> Int {
   decreases end - start
-  claim result >= 0
+  claim 0 <= result <= max(0, end - start)
 
   if end <= start { return 0 }
   count_among(entries, start, end - 1) + (if slot_among(entries, end - 1) is none { 0 } else { 1 })
