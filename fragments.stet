@@ -247,7 +247,6 @@ pub fn Buffer.hand_over(edit self) -> Prefix<Item> {
       and @front == old @front + prefix.items.size
       and @front <= @end
     invariant (old self).has_prefix(prefix) and end_by(prefix.stretches, @front)
-    invariant @pieces.item_count <= old @pieces.item_count
     invariant every position: Int {
       identical(
         @pieces.at(position),

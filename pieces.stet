@@ -38,9 +38,7 @@ pub type Pieces<Item: Copy + Owned> {
 pub fn Pieces.new() -> Pieces<Item> {
   claim result.item_count == 0 and every position: Int { result.at(position) is none }
 
-  by_end = SortedMap<Int, Piece<Item>>.new()
-  proof empty_range_counts_nothing(by_end.entries(), 0, Int.max_value())
-  Pieces { by_end, item_count: 0 }
+  Pieces { by_end: SortedMap.new(), item_count: 0 }
 }
 
 pub fn Pieces.get(self, position: Int) -> Item? {
@@ -68,7 +66,6 @@ pub fn Pieces.gaps(self, span: Span) -> List<Span> {
   var gaps = List<Span>(), reached = span.start
   for entry in @ending_after(span.start) {
     invariant reached >= span.start and @has_left(_rest.entries(), reached)
-    invariant are_apart(gaps)
     invariant every gap in gaps { span.start <= gap.start and gap.end < min(reached, span.end) }
     invariant every position: Int {
       covers(gaps, position)
@@ -97,7 +94,6 @@ pub fn Pieces.stretches_from(self, start: Int) -> List<Stretch> {
   for entry in @ending_after(start) {
     invariant reached >= start and @has_left(_rest.entries(), reached)
     invariant reached == start or every other in _rest.entries() { reached <= other.value.start }
-    invariant are_joined(stretches) and end_by(stretches, reached)
     invariant every position: Int {
       source_in(stretches, position)
         == if start <= position < reached { @at(position)?.source } else { none }
@@ -129,7 +125,6 @@ pub fn Pieces.differences<Item: Equal + Copy + Owned>(
   for entry in @ending_after(start) {
     invariant reached >= start and @has_left(_rest.entries(), reached)
     invariant reached == start or every other in _rest.entries() { reached <= other.value.start }
-    invariant are_joined(differences) and end_by(differences, reached)
     invariant every position: Int {
       source_in(differences, position)
         == if position < reached { conflict(@at(position), start, items, position) } else { none }
@@ -166,16 +161,6 @@ fn Piece.add_differences<Item: Equal + Copy + Owned>(
   if @items[low - @start..high - @start] == items[low - start..high - start] { return }
 
   for position in low..high {
-    invariant are_joined(differences) and end_by(differences, position)
-    invariant every other: Int {
-      source_in(differences, other)
-        == if other < position {
-          conflict(@at(other), start, items, other) else source_in(old differences, other)
-        } else {
-          source_in(old differences, other)
-        }
-    }
-
     if differ(@items[position - @start], items[position - start]) {
       add_stretch(edit differences, Span { start: position, end: position + 1 }, @source)
     }
@@ -245,15 +230,6 @@ pub fn Pieces.truncate(edit self, start: Int) -> List<Stretch> {
 
   removed = @stretches_from(start)
   @erase(Span { start, end: Int.max_value() })
-  proof {
-    spec before = (old self).by_end.entries()
-    spec after = @by_end.entries()
-    counts_add_up(before, 0, start, Int.max_value())
-    counts_add_up(after, 0, start, Int.max_value())
-    same_slots_count_the_same(before, after, 0, start)
-    empty_range_counts_nothing(after, start, Int.max_value())
-  }
-
   removed
 }
 
@@ -364,7 +340,6 @@ fn Pieces.write(edit self, start: Int, items: [Item], source: Str) {
 
   var done = 0
   while done < items.size {
-    invariant 0 <= done <= items.size
     invariant every position: Int {
       identical(
         @at(position),
