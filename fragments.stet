@@ -27,14 +27,15 @@ pub type Capacity = Int where it >= 1
 // What happened to a fragment that was accepted.
 pub data Report {
   conflicts: List<Stretch> = [],  // Where it differed from held items, and who had supplied those.
-  // What was dropped for lack of space, which may include its own items.
-  dropped: List<Stretch> = [],
+  dropped: List<Stretch> = [],  // What there was no room for, which may include its own items.
   late: Size = 0,  // How many of its items were trimmed, as their positions had been handed over.
   past_end: Size = 0,  // How many were trimmed, as they lie past the declared length.
 }
 
 // Why a fragment was rejected. The buffer is as it was.
-pub type Rejection = out_of_range | conflicts(List<Stretch>)
+pub type Rejection =
+  | out_of_range              // Its offset is negative, or its end doesn't fit in an Int.
+  | conflicts(List<Stretch>)  // The policy is `reject`, and it differs from these held items.
 
 Rejection is Shown {
   fn text(self) -> Text {
@@ -59,9 +60,11 @@ LengthError is Shown {
   }
 }
 
-// The next part of the sequence, whose first item is at offset.
+// The next part of the sequence, and who supplied it. The first item is at offset. The stretches
+// count from the start of the whole sequence too, and not from the start of this part.
 pub data Prefix<Item: Owned> { offset: Int, items: List<Item>, stretches: List<Stretch> }
 
+// Holds the items that have arrived until they're handed over.
 pub type Buffer<Item: Equal + Copy + Owned> {
   pub readonly policy: Policy,
   pub readonly capacity: Capacity?,
@@ -115,7 +118,11 @@ pub fn Buffer.length(self) -> Int? {
 }
 
 // Whether the length has been declared, and every item has been handed over.
-pub fn Buffer.is_finished(self) -> Bool { @length() == @front }
+pub fn Buffer.is_finished(self) -> Bool {
+  claim result == (@is_end_declared and @front == @end)
+
+  @length() == @front
+}
 
 // Returns the ranges that are still missing between the front and the end, in order.
 pub fn Buffer.holes(self) -> List<Span> {
@@ -135,7 +142,9 @@ pub fn Buffer.stretches(self) -> List<Stretch> {
   @pieces.stretches_from(@front)
 }
 
-// Adds a fragment whose first item belongs at offset.
+// Adds a copy of a fragment whose first item belongs at offset. Any part that's before the front or
+// past the declared length is trimmed, and the policy settles any part that overlaps held items. If
+// the buffer is then over its capacity, the items that are farthest from the front are dropped.
 pub fn Buffer.add(edit self, offset: Int, items: [Item], source: Str) -> Report fails Rejection {
   spec before = old self
   spec is_in_range = offset >= 0 and offset + items.size <= Int.max_value()
@@ -145,7 +154,7 @@ pub fn Buffer.add(edit self, offset: Int, items: [Item], source: Str) -> Report 
 
   claim succeeds == (is_in_range and not (before.policy == :reject and disagrees))
   claim if fails { identical(self, before) }
-  claim if not is_in_range { fails :out_of_range }
+  claim (fails :out_of_range) == not is_in_range
   claim if fails :conflicts(found) { before.has_conflicts(offset, items, found) }
   claim if succeeds { before.has_conflicts(offset, items, result.conflicts) }
 
