@@ -152,6 +152,7 @@ pub fn Buffer.add(edit self, offset: Int, items: [Item], source: Str) -> Report 
     conflict(before.at(position), offset, items, position) is not none
   }
 
+  claim terminates
   claim succeeds == (is_in_range and not (before.policy == :reject and disagrees))
   claim if fails { identical(self, before) }
   claim (fails :out_of_range) == not is_in_range
@@ -214,6 +215,7 @@ pub fn Buffer.add(edit self, offset: Int, items: [Item], source: Str) -> Report 
 // Declares the total length of the sequence. Any items that are held past it are cut off, and the
 // result says which. Declaring the same length again does nothing.
 pub fn Buffer.declare_length(edit self, length: Int) -> List<Stretch> fails LengthError {
+  claim terminates
   claim succeeds == (length >= old @front and ((old self).length() else length) == length)
   claim if succeeds {
     @length() == length and @front == old @front
@@ -241,6 +243,7 @@ pub fn Buffer.declare_length(edit self, length: Int) -> List<Stretch> fails Leng
 
 // Removes and returns the items from the front up to the first hole, which may be no items.
 pub fn Buffer.hand_over(edit self) -> Prefix<Item> {
+  claim terminates
   claim result.offset == old @front and @front == old @front + result.items.size
   claim (old self).at(@front) is none
   claim (old self).has_prefix(result)
@@ -262,6 +265,8 @@ pub fn Buffer.hand_over(edit self) -> Prefix<Item> {
         if position < @front { none } else { (old self).at(position) },
       )
     }
+
+    decreases @end - @front
 
     prove (old self).at(piece.start + piece.items.size - 1) is not none
     @front = piece.end()

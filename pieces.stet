@@ -207,6 +207,8 @@ pub fn Pieces.erase(edit self, span: Span) {
       span.has(position) or identical(@at(position), (old self).at(position))
     }
 
+    decreases @item_count
+
     piece = @remove(next.end())
     if piece.start < span.start { @insert(piece.part(piece.start, span.start)) }
     if piece.end() > span.end { @insert(piece.part(span.end, piece.end())) }
@@ -384,6 +386,7 @@ fn Pieces.insert(edit self, take piece: Piece<Item>) {
 
 fn Pieces.remove(edit self, end: Int) -> Piece<Item> {
   proved require @by_end.value_of(end) is not none
+  claim @item_count == old @item_count - result.items.size
   claim identical(some(result), (old self).by_end.value_of(end))
   claim result.items.size > 0 and result.start + result.items.size == end
   claim every position in result.start..end {
