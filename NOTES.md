@@ -12,3 +12,13 @@
 4. A rejected fragment changes nothing.
 5. The holes are exactly what's still missing, including whatever was dropped.
 6. The buffer never keeps more than its capacity. It drops only what it has to, and the farthest from the front first.
+
+## Other rules
+- Under `:last_wins`, the new source is credited with its whole fragment, even where it agrees with what was there. Under the other policies, the first source keeps the credit.
+- A conflict is reported even if the same call then drops that position.
+- Items that are ready, but haven't been handed over, count against the capacity, and can be dropped like any others.
+- A capacity is at least 1.
+- An empty fragment changes nothing, and says nothing about where the sequence ends.
+- Declaring the same length again does nothing.
+- Lists of spans and stretches are in ascending order, and neighbors are joined unless their sources differ.
+- Items are compared by `==`, so 0.0 and -0.0 agree. Two records that each hold a NaN agree too, whatever their other fields.

@@ -1,2 +1,75 @@
 # fragments
-Rebuilds one long sequence from fragments that arrive at arbitrary offsets.
+Rebuilds one long sequence from fragments that arrive at arbitrary offsets, such as the pieces of a resumed download or a recovered recording. Fragments may repeat, overlap and disagree. The buffer settles overlaps by a policy, reports conflicts, lists the holes, and hands over the complete prefix along with who supplied each stretch of it.
+
+Add it to a program with `stet add PATH/TO/THIS/FOLDER local/fragments`.
+
+```stet
+import local/fragments { Buffer }
+
+fn main() {
+  var buffer = Buffer<u8>.new(:first_wins, capacity: 1_000_000)
+  _ = buffer.declare_length(11)
+  _ = buffer.add(6, "world", "cache")
+  Console.print("{buffer.holes()}")  // [0..6]
+
+  report = buffer.add(0, "hello W", "mirror")
+  for conflict in report.conflicts { Console.print("disagrees with {conflict}") }  // 6..7 from cache
+
+  prefix = buffer.hand_over()
+  Console.print(prefix.items.utf8_lossy())  // hello world
+  Console.print("{prefix.stretches}")       // [0..6 from mirror, 6..11 from cache]
+  Console.print("{buffer.is_finished()}")   // true
+}
+```
+
+demo/main.stet also handles a rejected fragment and a full buffer, and fetches the holes again. Items can be of any type that can be copied and compared, such as bytes, samples or lines of text.
+
+## Calls
+| Call | What it does |
+|-|-|
+| `Buffer<Item>.new(policy, capacity)` | Makes an empty buffer. The capacity is the most items that it keeps, and can be left out. |
+| `add(offset, items, source)` | Stores a fragment, and returns a `Report`. It fails with `:conflicts(stretches)` under `:reject`, and with `:out_of_range` if the offset is negative or the end doesn't fit in an Int. |
+| `declare_length(length)` | Sets the total length, cuts off what's held past it, and returns the stretches that it cut. It fails if another length was declared, or if more than that has been handed over. |
+| `hand_over()` | Removes the items from the front up to the first hole, and returns a `Prefix` with their `offset`, `items` and `stretches`. It's empty if nothing is ready. |
+| `holes()` | Lists the spans that are missing between `front` and `end`. |
+| `stretches()` | Lists the spans that are held, each with its source. |
+| `get(position)`, `source_at(position)` | Return a held item or its source, or else none. |
+| `front`, `end` | How far the sequence has been handed over, and how far it's known to reach: the declared length, or else the end of the farthest fragment. |
+| `length()`, `held_count()`, `is_finished()` | The declared length, the number of items held, and whether the whole length has been handed over. |
+
+A `Span` runs from `start` up to, but not including, `end`, and a `Stretch` is a `span` with a `source`.
+
+| Policy | Where a fragment overlaps held items |
+|-|-|
+| `:first_wins` | They stay. |
+| `:last_wins` | They're replaced. |
+| `:reject` | They stay, and if any of them differs, the whole fragment is rejected. |
+
+| Field of `Report` | What it says |
+|-|-|
+| `conflicts` | Where the fragment differed from held items, and who had supplied those. |
+| `dropped` | What there was no room for. That's whatever lay farthest from the front, even if it's part of this fragment, and it's a hole again. |
+| `late` | How many of the fragment's items were trimmed because their positions had been handed over. |
+| `past_end` | How many were trimmed because they lie past the declared length. |
+
+**The buffer can only compare a fragment with what it still holds.** It forgets what it hands over or drops. To check every source against the others, or to let the last really win, give it no capacity and call `hand_over` once, at the end.
+
+## Cost
+Memory goes by the items that are held, and not by their offsets. Each stored piece of up to 4,096 items also takes about 100 bytes, with its source label, and the capacity doesn't count those. `add` stores a fragment before it drops anything, so during that call the buffer can be over its capacity by that fragment.
+
+`add` takes time for its own items, a search, and any pieces that it overlaps or drops. `holes` and `stretches` visit every held piece. test/large.stet prints timings. On one machine, 1 GB in 1,000-byte fragments took 0.2 s in order, and 1.2 s out of order through a 4 MiB buffer that kept dropping.
+
+## What's proved
+These hold for any calls, on buffers of bytes, floats and texts.
+- After a fragment is accepted, each position has the item that the policy chose, from the source that supplied it, unless that was dropped.
+- `hand_over` returns exactly the held items from the front up to the first hole, with their sources. The front never moves back and nothing is held behind it, so no position is handed over twice.
+- Conflicts are reported exactly where a fragment differs from a held item. Two items that aren't equal to themselves, such as NaNs, don't count as differing.
+- A fragment is rejected only for the two reasons above, and always for those. A rejected fragment or a refused length changes nothing.
+- The holes are exactly the positions between the front and the end that have no item. Dropping doesn't move the end, so what's dropped is among them.
+- Between calls, the buffer never holds more than its capacity. It drops only enough to get down to that, keeps nothing farther than what it dropped, and reports exactly what it dropped.
+- No index is out of range and no number overflows, and `add`, `declare_length` and `hand_over` always end.
+
+Two more are proved for bytes, in proved.stet. If all fragments come from one original, then in any order, and under any policy and capacity, none is rejected or conflicts, and what's handed over is that original or the start of it. And however full the buffer is, sending the missing item at the front gets something handed over.
+
+## What's only tested
+The wording of messages, and which of its two errors `declare_length` gives, are only tested. Speed and memory use are only measured. Other item types run the same code, but have no proofs of their own. Two internal assumptions in pieces.stet are checked at run time, and would panic. tests/model.tests also compares the calls with a plain version that has a slot for each position.
