@@ -65,6 +65,7 @@ These hold for any calls, on buffers of bytes, floats and texts.
 - `hand_over` returns exactly the held items from the front up to the first hole, with their sources. The front never moves back and nothing is held behind it, so no position is handed over twice.
 - Conflicts are reported exactly where a fragment differs from a held item. Two items that aren't equal to themselves, such as NaNs, don't count as differing.
 - A fragment is rejected only for the two reasons above, and always for those. A rejected fragment or a refused length changes nothing.
+- A length is refused with `:already_declared` exactly when another was declared, and otherwise with `:before_front` exactly when more has been handed over. Each error holds the right number.
 - The holes are exactly the positions between the front and the end that have no item. Dropping doesn't move the end, so what's dropped is among them.
 - Between calls, the buffer never holds more than its capacity. It drops only enough to get down to that, keeps nothing farther than what it dropped, and reports exactly what it dropped.
 - No index is out of range and no number overflows, and `add`, `declare_length` and `hand_over` always end.
@@ -72,4 +73,4 @@ These hold for any calls, on buffers of bytes, floats and texts.
 Two more are proved for bytes, in proved.stet. If all fragments come from one original, then in any order, and under any policy and capacity, none is rejected or conflicts, and what's handed over is that original or the start of it. And however full the buffer is, sending the missing item at the front gets something handed over.
 
 ## What's only tested
-The wording of messages, and which of its two errors `declare_length` gives, are only tested. Speed and memory use are only measured. Other item types run the same code, but have no proofs of their own. Two internal assumptions in pieces.stet are checked at run time, and would panic. tests/model.tests also compares the calls with a plain version that has a slot for each position.
+The wording of messages is only tested. Speed and memory use are only measured. Other item types run the same code, but have no proofs of their own. Two internal assumptions in pieces.stet are checked at run time, and would panic. tests/model.tests also compares the calls with a plain version that has a slot for each position.

@@ -114,6 +114,8 @@ pub fn Buffer.held_count(self) -> Int {
 
 // Returns the total length, if it has been declared.
 pub fn Buffer.length(self) -> Int? {
+  claim (result is not none) == @is_end_declared and (result else @end) == @end
+
   if @is_end_declared { @end } else { none }
 }
 
@@ -215,8 +217,15 @@ pub fn Buffer.add(edit self, offset: Int, items: [Item], source: Str) -> Report 
 // Declares the total length of the sequence. Any items that are held past it are cut off, and the
 // result says which. Declaring the same length again does nothing.
 pub fn Buffer.declare_length(edit self, length: Int) -> List<Stretch> fails LengthError {
+  spec declared = (old self).length() else length
+
   claim terminates
-  claim succeeds == (length >= old @front and ((old self).length() else length) == length)
+  claim succeeds == (length >= old @front and declared == length)
+
+  // If a length is wrong in both ways, the error names the one length that would be accepted.
+  claim (fails :already_declared(_)) == (declared != length)
+  claim if fails :already_declared(earlier) { earlier == declared }
+  claim if fails :before_front(front) { front == old @front }
   claim if succeeds {
     @length() == length and @front == old @front
   } else {

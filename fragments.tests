@@ -185,6 +185,14 @@ test "a length can't change, or take back what was handed over" {
   expect "{LengthError.already_declared(5)}" == "the length was already declared as 5"
 }
 
+test "a length that's wrong in both ways is told the one that was declared" {
+  var buffer = Buffer<u8>.new(each(Policy.all))
+  _ = buffer.add(0, "abc", "north")
+  _ = buffer.hand_over()
+  _ = buffer.declare_length(5)
+  expect buffer.declare_length(each(2, -1)) fails :already_declared(5)
+}
+
 test "when space runs short, the farthest items are dropped and are holes again" {
   var buffer = Buffer<u8>.new(each(Policy.all), capacity: 4)
   _ = buffer.add(8, "i", "north")

@@ -1,6 +1,6 @@
 // Compares the package with a plain version that has a slot for each position. The plain version is
 // written from SPEC.md and NOTES.md, and calls none of the package's code.
-import fragments { Buffer, Capacity, Policy, Report, Span, Stretch }
+import fragments { Buffer, Capacity, LengthError, Policy, Report, Span, Stretch }
 import random
 
 data Slot { item: u8, source: Text }
@@ -58,9 +58,17 @@ fn Model.conflicts(self, offset: Int, items: [u8]) -> List<Stretch> {
   joined(found)
 }
 
+// Returns why a length would be refused, or none if it wouldn't be.
+fn Model.length_error(self, length: Int) -> LengthError? {
+  match @length {
+    some(declared) => if length == declared { none } else { :already_declared(declared) }
+    none => if length >= @front { none } else { :before_front(@front) }
+  }
+}
+
 // Returns none if the length is refused.
 fn Model.declare_length(edit self, length: Int) -> List<Stretch>? {
-  if length < @front or (@length else length) != length { return none }
+  if @length_error(length) is not none { return none }
 
   cut = @stretches(length, @slots.size)
   @slots.truncate(length)
@@ -136,8 +144,8 @@ fn Pair.add(edit self, offset: Int, items: [u8], source: Str) {
 
 fn Pair.declare_length(edit self, length: Int) {
   expected = @model.declare_length(length)
-  cut = @buffer.declare_length(length) catch _ {
-    expect expected is none
+  cut = @buffer.declare_length(length) catch error {
+    expect expected is none and @model.length_error(length) == error
     return
   }
 
