@@ -4,6 +4,7 @@
 - **Should a late fragment be compared with what was handed over?** Today it isn't, under any policy, because the buffer no longer has those items. The late part is trimmed, and the report says how much.
 - **What should happen to items past the declared length?** Today the length wins, whichever came first and under any policy, since a recovered block often ends in padding. The items are cut off and reported, and aren't a conflict.
 - **Should the buffer remember sources and conflicts for ever?** Today it doesn't, so that its memory doesn't grow with the sequence. Sources are handed over with their items, and a conflict is reported by the call that found it.
+- **Do 0.0 and -0.0, or two NaNs with different bits, really differ?** Today they don't, since floats are compared by value. So a fragment that differs only in those bits isn't a conflict.
 
 ## Rules that must always hold
 1. Each item that I'm handed is the one that my policy chose for that position, and is credited to the source that supplied it.
@@ -22,4 +23,3 @@
 - Declaring the same length again does nothing.
 - Once a length has been declared, any other is refused with `:already_declared`, even one that's also before the front.
 - Lists of spans and stretches are in ascending order, and neighbors are joined unless their sources differ.
-- Items are compared by `==`, so 0.0 and -0.0 agree. Two records that each hold a NaN agree too, whatever their other fields.

@@ -5,6 +5,7 @@ pub module
 
 must only panic explicitly
 
+import ./comparison
 import ./pieces { Pieces, conflict, slot_of }
 import ./spans { add_stretch, are_apart, are_joined, covers, end_by, is_before, source_in }
 
@@ -14,6 +15,11 @@ pub type Span = spans.Span
 // A `span` whose items came from one `source`. A list of these is in order, and neighbors that have
 // the same source are joined.
 pub type Stretch = spans.Stretch
+
+// What an item's type has to meet, as every type that has `==` does. Items that hold NaNs are
+// compared part by part. To allow that for a record with private fields, write
+// `pub T is Comparable { may read }` in its module, or else such items always conflict.
+pub trait Comparable = comparison.Comparable
 
 // What to do where a fragment overlaps items that the buffer holds.
 pub type Policy =
@@ -65,7 +71,7 @@ LengthError is Shown {
 pub data Prefix<Item: Owned> { offset: Int, items: List<Item>, stretches: List<Stretch> }
 
 // Holds the items that have arrived until they're handed over.
-pub type Buffer<Item: Equal + Copy + Owned> {
+pub type Buffer<Item: Comparable + Copy + Owned> {
   pub readonly policy: Policy,
   pub readonly capacity: Capacity?,
   pub readonly front: Int,  // Everything before this position has been handed over.

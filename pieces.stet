@@ -4,6 +4,7 @@
 part proofs/pieces
 
 import sorted { Entry, Iter, SortedMap }
+import ./comparison { Comparable, agree, differ }
 import ./spans {
   Span, Stretch, add_stretch, are_apart, are_joined, covers, end_by, is_before, source_in,
 }
@@ -109,7 +110,7 @@ pub fn Pieces.stretches_from(self, start: Int) -> List<Stretch> {
 }
 
 // Returns where the stored items differ from these ones, with the stored items' sources.
-pub fn Pieces.differences<Item: Equal + Copy + Owned>(
+pub fn Pieces.differences<Item: Comparable + Copy + Owned>(
   self,
   start: Int,
   items: [Item],
@@ -139,7 +140,7 @@ pub fn Pieces.differences<Item: Equal + Copy + Owned>(
   differences
 }
 
-fn Piece.add_differences<Item: Equal + Copy + Owned>(
+fn Piece.add_differences<Item: Comparable + Copy + Owned>(
   self,
   start: Int,
   items: [Item],
@@ -161,14 +162,11 @@ fn Piece.add_differences<Item: Equal + Copy + Owned>(
   if @items[low - @start..high - @start] == items[low - start..high - start] { return }
 
   for position in low..high {
-    if differ(@items[position - @start], items[position - start]) {
+    if not agree(@items[position - @start], items[position - start]) {
       add_stretch(edit differences, Span { start: position, end: position + 1 }, @source)
     }
   }
 }
-
-// A NaN isn't equal to itself, so with `!=` alone, a repeated fragment could conflict with itself.
-fn differ<Item: Equal>(a: Item, b: Item) -> Bool { a != b and (a == a or b == b) }
 
 // Stores those of the items whose positions are empty.
 pub fn Pieces.fill(edit self, start: Int, items: [Item], source: Str) {
@@ -435,9 +433,8 @@ pub spec fn slot_of<Item: Copy + Owned>(
   }
 }
 
-// The source of what's stored at a position, if a fragment has a different item there. Two items
-// that aren't equal to themselves, as NaNs aren't, can't be shown to differ.
-pub spec fn conflict<Item: Equal + Copy + Owned>(
+// The source of what's stored at a position, if a fragment has a different item there.
+pub spec fn conflict<Item: Comparable + Copy + Owned>(
   stored: Slot<Item>?,
   start: Int,
   items: [Item],
@@ -446,8 +443,7 @@ pub spec fn conflict<Item: Equal + Copy + Owned>(
   slot = try stored
   if not start <= position < start + items.size { return none }
 
-  item = items[position - start]
-  if item == slot.item or (item != item and slot.item != slot.item) { none } else { slot.source }
+  if differ(slot.item, items[position - start]) { slot.source } else { none }
 }
 
 // The number of positions in a range that have an item.

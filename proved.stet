@@ -1,6 +1,7 @@
 // Claims about several calls, worded from the side of someone who is waiting for their data. They
 // don't mention how the buffer decides anything. Users of the package can't import this file.
-import ./fragments { Buffer, Capacity, Policy, Span }
+import ./comparison { differ }
+import ./fragments { Buffer, Capacity, Comparable, Policy, Span }
 import ./spans
 
 pub type Call = send(Span, Text) | declare_length | hand_over
@@ -47,6 +48,25 @@ pub fn the_front_always_has_room(edit buffer: Buffer<u8>, item: u8) -> Bool {
   not buffer.hand_over().items.is_empty()
 }
 
+// An item that can hold a NaN beside a real number.
+pub data Point { x: F64, y: F64 }
+
+// `add` claims to report a conflict exactly where items `differ`. These say what that means,
+// without the code that compares them.
+
+pub proof fn bytes_differ_unless_equal(a: u8, b: u8) { claim differ(a, b) == (a != b) }
+
+pub proof fn texts_differ_unless_equal(a: Text, b: Text) { claim differ(a, b) == (a != b) }
+
+pub proof fn floats_differ_by_value(a: F64, b: F64) { claim differ(a, b) == values_differ(a, b) }
+
+pub proof fn records_differ_if_any_field_does(a: Point, b: Point) {
+  claim differ(a, b) == (values_differ(a.x, b.x) or values_differ(a.y, b.y))
+}
+
+// One is less than the other, or just one is a NaN.
+spec fn values_differ(a: F64, b: F64) -> Bool { a < b or b < a or a.is_nan() != b.is_nan() }
+
 // A generic function is only proved for the types that it's called with. These add items that own
 // memory, and items that may not equal themselves.
 
@@ -54,7 +74,9 @@ pub fn use_with_texts(items: [Text]) { use_every_call(items) }
 
 pub fn use_with_floats(items: [F64]) { use_every_call(items) }
 
-fn use_every_call<Item: Equal + Copy + Owned>(items: [Item]) {
+pub fn use_with_records(items: [Point]) { use_every_call(items) }
+
+fn use_every_call<Item: Comparable + Copy + Owned>(items: [Item]) {
   var buffer = Buffer<Item>.new(:reject)
   _ = buffer.add(0, items, "source")
   _ = buffer.declare_length(items.size)

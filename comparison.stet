@@ -1,0 +1,102 @@
+// Decides whether two items really differ.
+//
+// `==` alone can't, since a NaN isn't equal to itself, and nor is anything that holds one. A
+// repeated fragment would conflict with itself. Letting all such items agree would hide a real
+// difference beside the NaN. So they're compared part by part, down to their floats.
+
+import type_parts { Array }
+
+// Every type that has `==` meets this. A record with private fields is only compared by `==`,
+// unless its own module lends its fields, with the line `pub T is Comparable { may read }`.
+pub trait Comparable: Equal reads {
+  // This is only asked if neither item is equal to itself.
+  internal parts_agree(self, other: Self) -> Bool uses nothing
+}
+
+// Whether two items are equal, apart from NaNs that they both have in the same places.
+pub fn agree<Item: Comparable>(a: Item, b: Item) -> Bool {
+  claim result == not differ(a, b)
+
+  a == b or (a != a and b != b and a.parts_agree(b))
+}
+
+// What claims mean by "differ". It relies on `parts_agree`, so proved.stet spells out what it comes
+// to for each type that's proved.
+pub spec fn differ<Item: Comparable>(a: Item, b: Item) -> Bool {
+  if a == a or b == b { a != b } else { a != b and not a.parts_agree(b) }
+}
+
+F64 is Comparable {
+  fn parts_agree(self, other: Self) -> Bool { @is_nan() and other.is_nan() }
+}
+
+F32 is Comparable {
+  fn parts_agree(self, other: Self) -> Bool { @is_nan() and other.is_nan() }
+}
+
+List<T: Comparable> is Comparable {
+  fn parts_agree(self, other: Self) -> Bool { all_agree(self, other) }
+}
+
+Array<T: Comparable, n> is Comparable {
+  fn parts_agree(self, other: Self) -> Bool { all_agree(self, other) }
+}
+
+Deque<T: Comparable> is Comparable {
+  fn parts_agree(self, other: Self) -> Bool {
+    @size == other.size and every index in 0..@size { agree(self[index], other[index]) }
+  }
+}
+
+Map<K: Key, V: Comparable> is Comparable {
+  fn parts_agree(self, other: Self) -> Bool {
+    @size == other.size and @all((key, value) => other.get(key) is some(its) and agree(value, its))
+  }
+}
+
+fn all_agree<T: Comparable>(a: [T], b: [T]) -> Bool {
+  a.size == b.size and every index in 0..a.size { agree(a[index], b[index]) }
+}
+
+// This includes tuples.
+every record of Comparable is Comparable {
+  fn parts_agree(self, other: Self) -> Bool {
+    for part<F> in Self {
+      if not agree(self[part], other[part]) { return false }
+    }
+
+    true
+  }
+}
+
+// This includes optionals.
+every variant of Comparable is Comparable {
+  fn parts_agree(self, other: Self) -> Bool {
+    match self {
+      for case(values) => {
+        case(others) = other else return false
+        for part<F> in case {
+          if not agree(values[part], others[part]) { return false }
+        }
+
+        true
+      }
+    }
+  }
+}
+
+// A refined or distinct type, a Box or a Frozen.
+every wrapper of Comparable is Comparable {
+  fn parts_agree(self, other: Self) -> Bool {
+    for part<F> in Self {
+      if not agree(self[part], other[part]) { return false }
+    }
+
+    true
+  }
+}
+
+// Where the parts can't be seen, a false alarm does less harm than a conflict that's missed.
+every other type is Comparable {
+  fn parts_agree(self, _other: Self) -> Bool { false }
+}

@@ -1,0 +1,127 @@
+// Which items conflict, for each kind of type that an item can have.
+import fragments { Buffer, Comparable, Policy, Span, Stretch }
+
+const nan = 0.0 / 0.0
+
+data Sample { left: F64, right: F64 }
+
+// Whether the second item is said to conflict with the first.
+fn conflicts<Item: Comparable + Copy + Owned>(held: Item, offered: Item) -> Bool {
+  var buffer = Buffer<Item>.new(:first_wins)
+  _ = buffer.add(0, [held], "tape")
+  not buffer.add(0, [offered], "disk").conflicts.is_empty()
+}
+
+// Each item agrees with a copy of itself, and conflicts with all of the others.
+fn expect_all_differ<Item: Comparable + Copy + Owned>(items: [Item]) {
+  for i, held in items {
+    for j, offered in items { expect conflicts(held, offered) == (i != j) }
+  }
+}
+
+test "a NaN doesn't hide a difference in the rest of a record" {
+  var buffer = Buffer<Sample>.new(:reject)
+  _ = buffer.add(0, [Sample { left: nan, right: 0.25 }], "tape")
+  expect buffer.add(0, [Sample { left: nan, right: 0.75 }], "disk") fails :conflicts([
+    Stretch { span: Span { start: 0, end: 1 }, source: "tape" },
+  ])
+  expect buffer.add(0, [Sample { left: nan, right: 0.25 }], "disk").conflicts.is_empty()
+  expect buffer.get(0)?.right == 0.25 and buffer.source_at(0) == "tape"
+}
+
+test "0.0 and -0.0 agree, and the policy chooses which is kept" {
+  var buffer = Buffer<F64>.new(each(Policy.all))
+  _ = buffer.add(0, [0.0, -0.0], "tape")
+  expect buffer.add(0, [-0.0, 0.0], "disk").conflicts.is_empty()
+
+  kept: List<F64> = if buffer.policy == :last_wins { [-0.0, 0.0] } else { [0.0, -0.0] }
+  expect buffer.hand_over().items.map(item => item.bits()) == kept.map(item => item.bits())
+}
+
+test "records of two floats conflict exactly if one of their fields differs" {
+  // Two floats agree if they have the same name.
+  floats = [
+    ("zero", 0.0),
+    ("zero", -0.0),
+    ("quarter", 0.25),
+    ("infinity", F64.infinity()),
+    ("minus infinity", -F64.infinity()),
+    ("nan", nan),
+    ("nan", F64.from_bits(0xfff8_0000_0000_0001)),
+  ]
+  samples = floats.flat_map(
+    left => floats.map(right => ((left.0, right.0), Sample { left: left.1, right: right.1 }))
+  )
+  for (held_names, held) in samples {
+    for (offered_names, offered) in samples {
+      expect conflicts(held, offered) == (held_names != offered_names)
+    }
+  }
+}
+
+type Reading = missing | level(F64, Text) | peak(F64, Text)
+type Volts = distinct F64
+type Pair = List<F64> where it.size == 2
+data Tree { value: F64, children: List<Tree> }
+
+test "a NaN is found inside tuples, variants and optionals" {
+  expect_all_differ([(nan, 1), (nan, 2), (1.0, 1)])
+  expect_all_differ<Reading>([:missing, :level(nan, "a"), :level(nan, "b"), :peak(nan, "a")])
+  expect_all_differ<F64?>([none, nan, 1.0])
+  expect_all_differ<[F32; 2]>([[F32(nan), 1.0], [F32(nan), 2.0], [1.0, F32(nan)]])
+}
+
+test "a NaN is found inside collections" {
+  expect_all_differ<List<F64>>([[], [nan], [nan, nan], [nan, 1.0], [nan, 2.0], [1.0, nan]])
+  expect_all_differ([Deque.of([nan]), Deque.of([nan, 1.0]), Deque.of([nan, 2.0])])
+  expect_all_differ([
+    Map.of_pairs([(1, nan)]),
+    Map.of_pairs([(2, nan)]),
+    Map.of_pairs([(1, nan), (2, 1.0)]),
+    Map.of_pairs([(1, nan), (2, 2.0)]),
+  ])
+  expect not conflicts(Map.of_pairs([(1, nan), (2, 1.0)]), Map.of_pairs([(2, 1.0), (1, nan)]))
+}
+
+test "a NaN is found inside wrapped and recursive types" {
+  expect_all_differ([Volts(nan), Volts(1.0)])
+  expect_all_differ<Pair>([[nan, 1.0], [nan, 2.0]])
+  expect_all_differ([Box.of((nan, 1)), Box.of((nan, 2))])
+  expect_all_differ([Frozen.of((nan, 1)), Frozen.of((nan, 2))])
+  expect_all_differ([1.0, 2.0, nan].map(value => Tree {
+    value: nan,
+    children: [Tree { value, children: [] }],
+  }))
+}
+
+type Hidden { left: F64, right: F64 }
+
+type Lent { left: F64, right: F64 }
+pub Lent is Comparable { may read }
+
+test "a record that hides a NaN always conflicts, unless it lends its fields" {
+  expect_all_differ([Hidden { left: 1.0, right: 1.0 }, Hidden { left: 1.0, right: 2.0 }])
+  expect conflicts(Hidden { left: nan, right: 1.0 }, Hidden { left: nan, right: each(1.0, 2.0) })
+  expect_all_differ([Lent { left: nan, right: 1.0 }, Lent { left: nan, right: 2.0 }])
+}
+
+type Name { text: Text }
+
+Name is Equal {
+  fn equals(self, other: Self) -> Bool { @text.lower_ascii() == other.text.lower_ascii() }
+}
+
+test "a type's own test for == is used, even beside a NaN" {
+  expect not conflicts(Name { text: "ann" }, Name { text: "Ann" })
+  expect not conflicts((nan, Name { text: "ann" }), (nan, Name { text: "Ann" }))
+  expect conflicts((nan, Name { text: "ann" }), (nan, Name { text: "Bo" }))
+}
+
+type Usd = Decimal(2)
+
+test "types that have no floats need nothing but ==" {
+  expect_all_differ([1s, 2s])
+  expect_all_differ<Usd>([1.25, 1.26])
+  expect_all_differ([Set.of([1]), Set.of([1, 2])])
+  expect_all_differ([Span { start: 0, end: 1 }, Span { start: 0, end: 2 }])
+}
