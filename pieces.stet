@@ -35,6 +35,8 @@ pub type Pieces<Item: Copy + Owned> {
 }
   claim @by_end.is_valid() and are_sound(@by_end.entries())
   claim @item_count == count_among(@by_end.entries(), 0, Int.max_value())
+  // This is the size that README.md promises, so it doesn't name `max_piece_size`.
+  claim every entry in @by_end.entries() { entry.value.items.size <= 4096 }
 
 pub fn Pieces.new() -> Pieces<Item> {
   claim result.item_count == 0 and every position: Int { result.at(position) is none }
@@ -358,7 +360,7 @@ fn Pieces.write(edit self, start: Int, items: [Item], source: Str) {
 }
 
 fn Pieces.insert(edit self, take piece: Piece<Item>) {
-  proved require piece.items.size > 0
+  proved require 0 < piece.items.size <= 4096
   proved require every position in piece.start..piece.start + piece.items.size {
     @at(position) is none
   }

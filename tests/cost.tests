@@ -1,0 +1,93 @@
+// Checks what README.md says about time. It counts the test runner's steps, which don't depend on
+// the machine.
+import fragments { Buffer, Capacity, Policy }
+import runtime
+
+fn steps_so_far() -> Int {
+  runtime.read(:test_steps) else panic("a test counts its steps")
+}
+
+fn steps_of<E>(work: fn() fails E) -> Int fails E {
+  start = steps_so_far()
+  work()
+  steps_so_far() - start
+}
+
+// A full buffer that holds "aaaa" at 1, 6, 11 and so on, with a hole of one item before each.
+fn scattered(policy: Policy, pieces: Capacity) -> Buffer<u8> {
+  var buffer = Buffer<u8>.new(policy, capacity: 4 * pieces)
+  for number in 0..pieces {
+    _ = buffer.add(5 * number + 1, "aaaa", "north") catch _ { panic("nothing overlaps") }
+  }
+
+  buffer
+}
+
+// A full buffer that holds one long fragment, at 1.
+fn solid(policy: Policy, size: Capacity) -> Buffer<u8> {
+  var buffer = Buffer<u8>.new(policy, capacity: size)
+  _ = buffer.add(1, "a".repeat(size), "north") catch _ { panic("nothing overlaps") }
+  buffer
+}
+
+// Calls that each touch just a few items.
+type SmallCall = repeat | disagree | fill_the_front | overflow | cut_the_end | look_up | hand_over
+
+// The dearest small call takes about 15,000 steps, mostly to shift entries in one block of the map.
+// A pass over everything in either buffer below takes at least 500,000.
+const max_small_steps = 40_000
+
+fn steps_of_small(take buffer: Buffer<u8>, call: SmallCall) -> Int {
+  middle = buffer.end / 2
+  steps_of(() => match call {
+    :repeat => _ = buffer.add(middle, "aaaaaaaa", "south")
+    :disagree => _ = buffer.add(middle, "bbbbbbbb", "south") catch :conflicts(_) {}
+    :fill_the_front => _ = buffer.add(0, "a", "south")
+    :overflow => _ = buffer.add(buffer.end, "a", "south")
+    :cut_the_end => _ = buffer.declare_length(buffer.end - 1)
+    :look_up => _ = (buffer.get(middle), buffer.source_at(middle), buffer.held_count())
+    :hand_over => _ = buffer.hand_over()
+  })
+}
+
+test "a small call doesn't visit the pieces that it leaves alone" {
+  buffer = scattered(each(Policy.all), 16_000)
+  for call in SmallCall.all { expect steps_of_small(buffer, call) <= max_small_steps }
+}
+
+test "a small call doesn't copy or compare all of a long fragment" {
+  buffer = solid(each(Policy.all), 4 << 20)
+  for call in SmallCall.all { expect steps_of_small(buffer, call) <= max_small_steps }
+}
+
+test "handing over one piece doesn't visit the others" {
+  var buffer = scattered(:first_wins, 16_000)
+  _ = buffer.add(0, "a", "south")
+  expect steps_of(() => _ = buffer.hand_over()) <= max_small_steps and buffer.front == 5
+}
+
+// Calls that touch every piece.
+type LargeCall = cover_and_hand_over | disagree | holes | stretches | cut_all
+
+fn steps_of_large(take buffer: Buffer<u8>, call: LargeCall) -> Int {
+  same = "a".repeat(buffer.end)
+  other = "b".repeat(buffer.end)
+  steps_of(() => match call {
+    :cover_and_hand_over => _ = (buffer.add(0, same, "south"), buffer.hand_over())
+    :disagree => _ = buffer.add(0, other, "south") catch :conflicts(_) {}
+    :holes => _ = buffer.holes()
+    :stretches => _ = buffer.stretches()
+    :cut_all => _ = buffer.declare_length(0)
+  })
+}
+
+test "a large call takes time in proportion to the pieces" {
+  policy = each(Policy.all)
+  few = scattered(policy, 1000)
+  many = scattered(policy, 8000)
+
+  // Quadratic work would grow 64 times.
+  for call in LargeCall.all {
+    expect steps_of_large(many, call) <= 12 * steps_of_large(few, call)
+  }
+}
