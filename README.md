@@ -60,7 +60,7 @@ Items that are `==` agree, so 0.0 agrees with -0.0. A NaN agrees with any other 
 **A record that has a NaN in a private field conflicts even with its own copy,** since the package can't see its fields. To have them compared, write `pub T is Comparable { may read }` in the record's module, and import `Comparable` from this package. Any other type that has `==` is `Comparable` already. Code of yours that's generic in the item asks for `Item: Comparable + Copy + Owned`.
 
 ## Cost
-Memory goes by the items that are held, and not by their offsets. Each stored piece of up to 4,096 items also takes about 100 bytes, with its source label, and the capacity doesn't count those. `add` stores a fragment before it drops anything, so during that call the buffer can be over its capacity by that fragment.
+Memory goes by the items that are held, and not by their offsets. Each stored piece of up to 4,096 items also takes about 100 to 200 bytes, depending on the order of arrival, and its own copy of the source label. The capacity doesn't count those, so keep labels short if fragments are small. `add` stores a fragment before it drops anything, so during that call the buffer can be over its capacity by that fragment.
 
 `add` takes time for its own items, a search, and any pieces that it overlaps or drops. `holes` and `stretches` visit every held piece. test/large.stet prints timings. On one machine, 1 GB in 1,000-byte fragments took 0.2 s in order, and 1.2 s out of order through a 4 MiB buffer that kept dropping.
 

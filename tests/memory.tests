@@ -1,0 +1,77 @@
+// Checks what README.md says about memory. Each test is stopped if it holds more than its limit.
+import fragments { Buffer, Policy }
+import sim
+import tasks
+
+const kib = 1 << 10
+const mib = 1 << 20
+
+// The most that README.md says a piece takes, apart from its items and its label.
+const piece_bytes = 200
+
+fn limited_to<E: Copy>(memory: Int, work: concurrent fn() fails E) fails E | tasks.StopReport {
+  tasks.isolated(limits: tasks.Limits { memory }, work)
+}
+
+test "the limit stops a buffer that holds too much" {
+  sim.allow_panics(1)
+  expect limited_to(mib, () => {
+    var buffer = Buffer<u8>.new(:first_wins)
+    for number in 0..2 * kib { _ = buffer.add(number * kib, "a".repeat(kib), "north") }
+  }) fails tasks.StopReport { reason: :memory, .. }
+}
+
+test "far offsets and a huge length take no memory" {
+  limited_to(16 * kib, () => {
+    var buffer = Buffer<u8>.new(:first_wins)
+    _ = buffer.declare_length(Int.max_value())
+    for power in 1..=62 { _ = buffer.add(1 << power, "a", "north") }
+    expect buffer.holes().size == 63
+  })
+}
+
+test "a piece takes at most 200 bytes, and a copy of its source's label" {
+  source = "n".repeat(each(5, 1000))
+  stride = each(1, 19_999, 7919)  // Forward, backward and scattered.
+  limited_to(20_000 * (piece_bytes + source.size), () => {
+    var buffer = Buffer<u8>.new(:first_wins)
+    for number in 0..20_000 { _ = buffer.add(2 * (number * stride % 20_000), "a", source) }
+    expect buffer.held_count() == 20_000
+  })
+}
+
+test "a long fragment is stored once, and what's dropped is given back" {
+  fragment = "a".repeat(4 * mib)
+  limited_to(4 * mib + 1024 * piece_bytes + 64 * kib, () => {
+    // Each buffer is briefly over its capacity by the whole fragment, but only one at a time.
+    var buffers = List.filled(4, Buffer<u8>.new(:first_wins, capacity: 10))
+    for edit buffer in buffers { _ = buffer.add(0, fragment, "north") }
+    expect buffers.all(buffer => buffer.held_count() == 10)
+  })
+}
+
+test "a piece that's trimmed gives back the rest of its memory" {
+  fragment = "a".repeat(4096)
+  limited_to(2000 * piece_bytes + 64 * kib, () => {
+    // Each fragment replaces all but one item of the last, first at its end and then at its start.
+    var buffer = Buffer<u8>.new(:last_wins)
+    for number in 0..1000 { _ = buffer.add(number, fragment, "north") }
+    for number in reverse 0..1000 { _ = buffer.add(mib + number, fragment, "south") }
+    expect buffer.held_count() == 2 * (4096 + 999)
+  })
+}
+
+test "memory doesn't grow with the sequence, its sources or its conflicts" {
+  policy = each(Policy.all)
+  limited_to(16 * kib, () => {
+    var buffer = Buffer<u8>.new(policy, capacity: 8)
+    for number in 0..5000 {
+      _ = buffer.add(mib + 100 * number, "too far to keep", "far {number}")
+      _ = buffer.add(buffer.front, "abcd", "near {number}")
+      _ = buffer.add(buffer.front, "abXd", "damaged {number}") catch :conflicts(_) {}
+      _ = buffer.hand_over()
+    }
+
+    expect buffer.front == 20_000
+  })
+}
