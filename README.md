@@ -67,15 +67,15 @@ Memory goes by the items that are held, and not by their offsets. Each stored pi
 ## What's proved
 These hold for any calls, on buffers of bytes, floats, texts and records of two floats.
 - After a fragment is accepted, each position has the item that the policy chose, from the source that supplied it, unless that was dropped.
-- `hand_over` returns exactly the held items from the front up to the first hole, with their sources. The front never moves back and nothing is held behind it, so no position is handed over twice.
+- `hand_over` returns exactly the held items from the front up to the first hole, with their sources. No other call moves the front, it never moves back, and nothing is held behind it, so no position is handed over twice.
 - Conflicts are reported exactly where a fragment differs from a held item. Two floats differ if one is less than the other or just one is a NaN, and two records differ if either field does.
 - A fragment is rejected only for the two reasons above, and always for those. A rejected fragment or a refused length changes nothing.
 - A length is refused with `:already_declared` exactly when another was declared, and otherwise with `:before_front` exactly when more has been handed over. Each error holds the right number.
 - The holes are exactly the positions between the front and the end that have no item. Dropping doesn't move the end, so what's dropped is among them.
 - Between calls, the buffer never holds more than its capacity. It drops only enough to get down to that, keeps nothing farther than what it dropped, and reports exactly what it dropped.
-- No index is out of range and no number overflows, and `add`, `declare_length` and `hand_over` always end.
+- No index is out of range, no number overflows, and neither `panic` in pieces.stet can be reached. `add`, `declare_length`, `hand_over`, `holes` and `stretches` always end.
 
 Two more are proved for bytes, in proved.stet. If all fragments come from one original, then in any order, and under any policy and capacity, none is rejected or conflicts, and what's handed over is that original or the start of it. And however full the buffer is, sending the missing item at the front gets something handed over.
 
 ## What's only tested
-The wording of messages is only tested. Speed and memory use are only measured. Other item types run the same code, but have no proofs of their own. Two internal assumptions in pieces.stet are checked at run time, and would panic. tests/model.tests also compares the calls with a plain version that has a slot for each position.
+The wording of messages is only tested. Speed and memory use are only measured. Other item types run the same code, but have no proofs of their own. tests/model.tests also compares the calls with a plain version that has a slot for each position.

@@ -85,6 +85,7 @@ pub type Buffer<Item: Comparable + Copy + Owned> {
   claim every method {
     @front >= old @front and @policy == old @policy and @capacity == old @capacity
   }
+  claim every method except [hand_over] { @front == old @front }
   claim every method {
     if old @is_end_declared { @is_end_declared and @end == old @end }
   }
@@ -134,6 +135,7 @@ pub fn Buffer.is_finished(self) -> Bool {
 
 // Returns the ranges that are still missing between the front and the end, in order.
 pub fn Buffer.holes(self) -> List<Span> {
+  claim terminates
   claim are_apart(result)
   claim every position: Int {
     covers(result, position) == (@front <= position < @end and @at(position) is none)
@@ -144,6 +146,7 @@ pub fn Buffer.holes(self) -> List<Span> {
 
 // Returns the sources of the items that are waiting to be handed over.
 pub fn Buffer.stretches(self) -> List<Stretch> {
+  claim terminates
   claim are_joined(result)
   claim every position: Int { source_in(result, position) == @at(position)?.source }
 

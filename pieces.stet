@@ -302,6 +302,7 @@ fn Pieces.first_ending_after(self, position: Int) -> read Piece<Item>? {
 // Returns the position from which on there are exactly `count` items.
 fn Pieces.start_of_farthest(self, count: Int) -> Int {
   proved require 0 < count <= @item_count
+  claim never panics
   claim result >= 0 and @at(result) is not none and @count_in(result, Int.max_value()) == count
 
   var wanted = count
@@ -386,6 +387,7 @@ fn Pieces.insert(edit self, take piece: Piece<Item>) {
 
 fn Pieces.remove(edit self, end: Int) -> Piece<Item> {
   proved require @by_end.value_of(end) is not none
+  claim never panics
   claim @item_count == old @item_count - result.items.size
   claim identical(some(result), (old self).by_end.value_of(end))
   claim result.items.size > 0 and result.start + result.items.size == end
