@@ -77,5 +77,7 @@ These hold for any calls, on buffers of bytes, floats, texts and records of two 
 
 Two more are proved for bytes, in proved.stet. If all fragments come from one original, then in any order, and under any policy and capacity, none is rejected or conflicts, and what's handed over is that original or the start of it. And however full the buffer is, sending the missing item at the front gets something handed over.
 
+Two are proved there for records of two floats, whatever the sources say. Each item that's handed over was sent for that position, by the source that's credited with it. And under `:reject`, with no capacity, no declared length and nothing handed over, if no fragment is rejected then the buffer agrees with every number in every one of them.
+
 ## What's only tested
 The wording of messages is only tested. Speed and memory use are only measured. Other item types run the same code, but have no proofs of their own. tests/model.tests also compares the calls with a plain version that has a slot for each position.

@@ -1,8 +1,8 @@
 // Claims about several calls, worded from the side of someone who is waiting for their data. They
 // don't mention how the buffer decides anything. Users of the package can't import this file.
 import ./comparison { differ }
-import ./fragments { Buffer, Capacity, Comparable, Policy, Span }
-import ./spans
+import ./fragments { Buffer, Capacity, Comparable, Policy, Prefix, Span }
+import ./spans { source_in }
 
 pub type Call = send(Span, Text) | declare_length | hand_over
 
@@ -66,6 +66,79 @@ pub proof fn records_differ_if_any_field_does(a: Point, b: Point) {
 
 // One is less than the other, or just one is a NaN.
 spec fn values_differ(a: F64, b: F64) -> Bool { a < b or b < a or a.is_nan() != b.is_nan() }
+
+// The next claims are for sources that may say anything.
+
+pub data Fragment { offset: Int, items: List<Point>, source: Text }
+
+pub type Event = arrive(Fragment) | declare_length(Int) | hand_over
+
+// Whatever has happened, each item that I'm handed was sent for that very position, by the source
+// that's credited with it.
+pub fn nothing_is_made_up(policy: Policy, capacity: Capacity?, events: [Event]) -> Prefix<Point> {
+  claim every position in result.offset..result.offset + result.items.size {
+    source_in(result.stretches, position) is some(source)
+      and was_sent(events, position, result.items[position - result.offset], source)
+  }
+
+  var buffer = Buffer<Point>.new(policy, capacity)
+  for event in events {
+    invariant every position: Int {
+      if buffer.at(position) is some(slot) { was_sent(events, position, slot.item, slot.source) }
+    }
+
+    match event {
+      :arrive(fragment) => {
+        _ = buffer.add(fragment.offset, fragment.items, fragment.source) catch _ {}
+      }
+      :declare_length(length) => _ = buffer.declare_length(length) catch _ {}
+      :hand_over => _ = buffer.hand_over()
+    }
+  }
+
+  buffer.hand_over()
+}
+
+spec fn was_sent(events: [Event], position: Int, item: Point, source: Str) -> Bool {
+  any event in events {
+    event is :arrive(fragment)
+      and fragment.source == source
+      and identical(fragment.item_at(position), some(item))
+  }
+}
+
+spec fn Fragment.item_at(self, position: Int) -> Point? {
+  if @offset <= position < @offset + @items.size { @items[position - @offset] } else { none }
+}
+
+// README.md's way to check every source against the others: if no fragment is rejected, then every
+// number in every one of them is in the buffer.
+pub fn no_disagreement_gets_past_reject(fragments: [Fragment]) -> Buffer<Point> {
+  claim if succeeds {
+    every fragment in fragments { holds_all_of(result, fragment) }
+  }
+
+  var buffer = Buffer<Point>.new(:reject)
+  for done, fragment in fragments {
+    invariant buffer.policy == :reject and buffer.capacity is none
+    invariant buffer.front == 0 and buffer.length() is none
+    invariant every index in 0..done { holds_all_of(buffer, fragments[index]) }
+
+    _ = buffer.add(fragment.offset, fragment.items, fragment.source)
+  }
+
+  buffer
+}
+
+spec fn holds_all_of(buffer: Buffer<Point>, fragment: Fragment) -> Bool {
+  every position: Int {
+    if fragment.item_at(position) is some(sent) {
+      buffer.at(position) is some(held)
+        and not values_differ(held.item.x, sent.x)
+        and not values_differ(held.item.y, sent.y)
+    }
+  }
+}
 
 // A generic function is only proved for the types that it's called with. These add items that own
 // memory, and items that may not equal themselves.
