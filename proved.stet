@@ -140,8 +140,10 @@ spec fn holds_all_of(buffer: Buffer<Point>, fragment: Fragment) -> Bool {
   }
 }
 
-// A generic function is only proved for the types that it's called with. These add items that own
-// memory, and items that may not equal themselves.
+// A generic function is only proved for the types that it's called with. So these make every call
+// with each type that README.md names. A new method has to be added to `use_every_call`.
+
+pub fn use_with_bytes(items: [u8]) { use_every_call(items) }
 
 pub fn use_with_texts(items: [Text]) { use_every_call(items) }
 
@@ -155,4 +157,5 @@ fn use_every_call<Item: Comparable + Copy + Owned>(items: [Item]) {
   _ = buffer.declare_length(items.size)
   _ = (buffer.get(0), buffer.source_at(0), buffer.held_count(), buffer.holes(), buffer.stretches())
   _ = buffer.hand_over()
+  _ = (buffer.length(), buffer.is_finished())
 }
