@@ -21,5 +21,4 @@
 - A capacity is at least 1.
 - An empty fragment changes nothing, and says nothing about where the sequence ends.
 - Declaring the same length again does nothing.
-- Once a length has been declared, any other is refused with `:already_declared`, even one that's also before the front.
 - Lists of spans and stretches are in ascending order, and neighbors are joined unless their sources differ.

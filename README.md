@@ -29,7 +29,7 @@ demo/main.stet also handles a rejected fragment and a full buffer, and fetches t
 |-|-|
 | `Buffer<Item>.new(policy, capacity)` | Makes an empty buffer. The capacity is the most items that it keeps, and can be left out. |
 | `add(offset, items, source)` | Stores a fragment, and returns a `Report`. It fails with `:conflicts(stretches)` under `:reject`, and with `:out_of_range` if the offset is negative or the end doesn't fit in an Int. |
-| `declare_length(length)` | Sets the total length, cuts off what's held past it, and returns the stretches that it cut. It fails if another length was declared, or if more than that has been handed over. |
+| `declare_length(length)` | Sets the total length, cuts off what's held past it, and returns the stretches that it cut. It fails with `:already_declared` if another length was declared, or else with `:before_front` if the length is less than `front`. |
 | `hand_over()` | Removes the items from the front up to the first hole, and returns a `Prefix` with their `offset`, `items` and `stretches`. It's empty if nothing is ready. |
 | `holes()` | Lists the spans that are missing between `front` and `end`. |
 | `stretches()` | Lists the spans that are held, each with its source. |
@@ -70,9 +70,10 @@ These hold for any calls, on buffers of bytes, floats, texts and records of two 
 - `hand_over` returns exactly the held items from the front up to the first hole, with their sources. No other call moves the front, it never moves back, and nothing is held behind it, so no position is handed over twice.
 - Conflicts are reported exactly where a fragment differs from a held item. Two floats differ if one is less than the other or just one is a NaN, and two records differ if either field does.
 - A fragment is rejected only for the two reasons above, and always for those. A rejected fragment or a refused length changes nothing.
-- A length is refused with `:already_declared` exactly when another was declared, and otherwise with `:before_front` exactly when more has been handed over. Each error holds the right number.
+- A length is refused with `:already_declared` exactly when another was declared, and otherwise with `:before_front` exactly when it's less than the front. Each error holds the right number.
 - The holes are exactly the positions between the front and the end that have no item. Dropping doesn't move the end, so what's dropped is among them.
 - Between calls, the buffer never holds more than its capacity. It drops only enough to get down to that, keeps nothing farther than what it dropped, and reports exactly what it dropped.
+- No stored piece has more than 4,096 items.
 - No index is out of range, no number overflows, and neither `panic` in pieces.stet can be reached. `add`, `declare_length`, `hand_over`, `holes` and `stretches` always end.
 
 Two more are proved for bytes, in proved.stet. If all fragments come from one original, then in any order, and under any policy and capacity, none is rejected or conflicts, and what's handed over is that original or the start of it. And however full the buffer is, sending the missing item at the front gets something handed over.
@@ -80,4 +81,10 @@ Two more are proved for bytes, in proved.stet. If all fragments come from one or
 Two are proved there for records of two floats, whatever the sources say. Each item that's handed over was sent for that position, by the source that's credited with it. And under `:reject`, with no capacity, no declared length and nothing handed over, if no fragment is rejected then the buffer agrees with every number in every one of them.
 
 ## What's only tested
-The wording of messages is only tested. Speed and memory use are only measured. Other item types run the same code, but have no proofs of their own. tests/model.tests also compares the calls with a plain version that has a slot for each position.
+- **Other item types** run the same code, but have no proofs of their own. That includes finding a NaN inside a tuple, a variant, a collection or a record that lends its fields, which tests/items.tests tries.
+- **Time and memory.** Only the limit on a piece's size is proved. tests/cost.tests counts steps, to check that a small call stays cheap in a large buffer and that a large one grows in proportion. tests/memory.tests runs buffers under memory limits. The timings above were measured once, and nothing checks them.
+- **The wording of messages,** and a span's `size` and `has`.
+
+tests/model.tests also compares the calls with a plain version that has a slot for each position.
+
+The proofs don't cover running out of memory. The sorted map that holds the pieces also panics at 2^48 of them.
