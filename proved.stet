@@ -120,8 +120,6 @@ pub fn no_disagreement_gets_past_reject(fragments: [Fragment]) -> Buffer<Point> 
 
   var buffer = Buffer<Point>.new(:reject)
   for done, fragment in fragments {
-    invariant buffer.policy == :reject and buffer.capacity is none
-    invariant buffer.front == 0 and buffer.length() is none
     invariant every index in 0..done { holds_all_of(buffer, fragments[index]) }
 
     _ = buffer.add(fragment.offset, fragment.items, fragment.source)
