@@ -5,6 +5,7 @@
 - **What should happen to items past the declared length?** Today the length wins, whichever came first and under any policy, since a recovered block often ends in padding. The items are cut off and reported, and aren't a conflict.
 - **Should the buffer remember sources and conflicts for ever?** Today it doesn't, so that its memory doesn't grow with the sequence. Sources are handed over with their items, and a conflict is reported by the call that found it.
 - **Do 0.0 and -0.0, or two NaNs with different bits, really differ?** Today they don't, since floats are compared by value. So a fragment that differs only in those bits isn't a conflict.
+- **Should a record with private fields conflict with its own copy if it holds a NaN?** Today it does, unless it lends its fields. That's an exception to rule 3, but the buffer can't tell a copy from a real difference there, and a false alarm does less harm than a miss.
 
 ## Rules that must always hold
 1. Each item that I'm handed is the one that my policy chose for that position, and is credited to the source that supplied it.

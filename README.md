@@ -57,7 +57,7 @@ A `Span` runs from `start` up to, but not including, `end`, and a `Stretch` is a
 ## When items differ
 Items that are `==` agree, so 0.0 agrees with -0.0. A NaN agrees with any other NaN, and with no number. Items that hold NaNs are compared part by part, through records, tuples, variants and collections, so (NaN, 0.25) agrees with itself and conflicts with (NaN, 0.75).
 
-**A record that has a NaN in a private field conflicts even with its own copy,** since the package can't see its fields. To have them compared, write `pub T is Comparable { may read }` in the record's module, and import `Comparable` from this package. Any other type that has `==` is `Comparable` already. Code of yours that's generic in the item asks for `Item: Comparable + Copy + Owned`.
+**If a record with private fields holds a NaN, it conflicts even with its own copy,** since the package can't see its fields. To have them compared, write `pub T is Comparable { may read }` in the record's module, and import `Comparable` from this package. Any other type that has `==` is `Comparable` already. Code of yours that's generic in the item asks for `Item: Comparable + Copy + Owned`.
 
 ## Cost
 Memory goes by the items that are held, and not by their offsets. Each stored piece of up to 4,096 items also takes about 100 to 200 bytes, depending on the order of arrival, and its own copy of the source label. The capacity doesn't count those, so keep labels short if fragments are small. `add` stores a fragment before it drops anything, so during that call the buffer can be over its capacity by that fragment.
@@ -65,7 +65,7 @@ Memory goes by the items that are held, and not by their offsets. Each stored pi
 `add` takes time for its own items, a search, and any pieces that it overlaps or drops. `holes` and `stretches` visit every held piece. test/large.stet prints timings. On one machine, 1 GB in 1,000-byte fragments took 0.2 s in order, and 1.2 s out of order through a 4 MiB buffer that kept dropping.
 
 ## What's proved
-These hold for any calls, on buffers of bytes, floats, texts and records of two floats.
+These hold for any calls, on buffers of bytes, floats, texts and `data` records of two floats.
 - After a fragment is accepted, each position has the item that the policy chose, from the source that supplied it, unless that was dropped.
 - `hand_over` returns exactly the held items from the front up to the first hole, with their sources. No other call moves the front, it never moves back, and nothing is held behind it, so no position is handed over twice.
 - Conflicts are reported exactly where a fragment differs from a held item. Two floats differ if one is less than the other or just one is a NaN, and two records differ if either field does.
