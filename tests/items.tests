@@ -1,5 +1,6 @@
 // Which items conflict, for each kind of type that an item can have.
 import fragments { Buffer, Comparable, Policy, Span, Stretch }
+import sorted { SortedMap }
 
 const nan = 0.0 / 0.0
 
@@ -81,6 +82,16 @@ test "a NaN is found inside collections" {
     Map.of_pairs([(1, nan), (2, 2.0)]),
   ])
   expect not conflicts(Map.of_pairs([(1, nan), (2, 1.0)]), Map.of_pairs([(2, 1.0), (1, nan)]))
+}
+
+test "a sorted map that holds a NaN can be sent again" {
+  var channels = SortedMap<Text, F64>.new()
+  _ = channels.put("left", nan)
+
+  var buffer = Buffer<SortedMap<Text, F64>>.new(:reject)
+  _ = buffer.add(1, [channels], "tape")
+  expect buffer.add(0, [channels, channels], "tape").conflicts.is_empty()
+  expect buffer.hand_over().items.size == 2
 }
 
 test "a NaN is found inside wrapped and recursive types" {
