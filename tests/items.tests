@@ -105,6 +105,88 @@ test "a NaN is found inside wrapped and recursive types" {
   }))
 }
 
+// Two lists of numbers that are mostly the same, so that one small difference often decides.
+type Number = zero | minus_zero | one | nan | other_nan
+type Place = same(Number) | changed(Number, Number) | only_held(Number) | only_offered(Number)
+
+data Lists { held: List<Number> = [], offered: List<Number> = [] }
+
+fn Lists.new(places: [Place]) -> Lists {
+  var lists = Lists {}
+  for place in places {
+    if place is :same(number) | :changed(number, _) | :only_held(number) { lists.held.push(number) }
+    if place is :same(number) | :changed(_, number) | :only_offered(number) {
+      lists.offered.push(number)
+    }
+  }
+
+  lists
+}
+
+// Cuts or pads both lists, for a type that has room for just three numbers.
+fn Lists.three(self) -> Lists {
+  padding = List.filled(3, Number.zero)
+  Lists { held: (@held + padding)[..3], offered: (@offered + padding)[..3] }
+}
+
+table float_of(number: Number) -> F64 {
+  :zero       => 0.0
+  :minus_zero => -0.0
+  :one        => 1.0
+  :nan        => nan
+  :other_nan  => F64.from_bits(0xfff8_0000_0000_0001)
+}
+
+// Two numbers agree if they have the same name.
+table name_of(number: Number) -> Str {
+  :zero or :minus_zero => "zero"
+  :one                 => "one"
+  :nan or :other_nan   => "nan"
+}
+
+// Packs each list into one item. Those conflict exactly if the lists differ.
+fn Lists.expect_compared<Item: Comparable + Copy + Owned>(self, pack: fn([F64]) -> Item) {
+  expect conflicts(pack(@held.map(float_of)), pack(@offered.map(float_of)))
+    == (@held.map(name_of) != @offered.map(name_of))
+}
+
+data Position { x: F64, y: F64, z: F64 }
+type Chain = end | link(F64, Chain)
+type Shape = box(F64, F64, F64)
+
+fn chain_of(floats: [F64]) -> Chain {
+  if floats.is_empty() { :end } else { :link(floats[0], chain_of(floats[1..])) }
+}
+
+fn map_of(floats: [F64]) -> Map<Int, F64> {
+  Map.of_pairs(List.filled_by(floats.size, index => (index, floats[index])))
+}
+
+fn sorted_map_of(floats: [F64]) -> SortedMap<Int, F64> {
+  var map = SortedMap<Int, F64>.new()
+  for index, float in floats { _ = map.put(index, float) }
+  map
+}
+
+test "however numbers are packed, items conflict exactly if a number differs" (places: [Place]) {
+  lists = Lists.new(places)
+  lists.expect_compared(floats => copy floats)
+  lists.expect_compared(floats => floats.map(float => F32(float)))
+  lists.expect_compared(floats => floats.map(float => some(Volts(float))))
+  lists.expect_compared(floats => Box.of(copy floats))
+  lists.expect_compared(floats => Frozen.of(copy floats))
+  lists.expect_compared(floats => Deque.of(floats))
+  lists.expect_compared(map_of)
+  lists.expect_compared(sorted_map_of)
+  lists.expect_compared(chain_of)
+
+  three = lists.three()
+  three.expect_compared(floats => (floats[0], floats[1], floats[2]))
+  three.expect_compared(floats => [floats[0], floats[1], floats[2]])
+  three.expect_compared(floats => Position { x: floats[0], y: floats[1], z: floats[2] })
+  three.expect_compared(floats => Shape.box(floats[0], floats[1], floats[2]))
+}
+
 type Hidden { left: F64, right: F64 }
 
 type Lent { left: F64, right: F64 }
