@@ -4,6 +4,7 @@
 // repeated fragment would conflict with itself. Letting all such items agree would hide a real
 // difference beside the NaN. So they're compared part by part, down to their floats.
 
+import sorted { SortedMap }
 import type_parts { Array }
 
 // Every type that has `==` meets this. A record with private fields is only compared by `==`,
@@ -51,6 +52,13 @@ Deque<T: Comparable> is Comparable {
 Map<K: Key, V: Comparable> is Comparable {
   fn parts_agree(self, other: Self) -> Bool {
     @size == other.size and @all((key, value) => other.get(key) is some(its) and agree(value, its))
+  }
+}
+
+SortedMap<K: Key + Ordered, V: Comparable> is Comparable {
+  fn parts_agree(self, other: Self) -> Bool {
+    @size == other.size
+      and @iter().all((key, value) => other.get(key) is some(its) and agree(value, its))
   }
 }
 

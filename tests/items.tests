@@ -94,6 +94,12 @@ test "a sorted map that holds a NaN can be sent again" {
   expect buffer.hand_over().items.size == 2
 }
 
+test "sorted maps that hold NaNs conflict if their keys differ" {
+  var maps = List.filled(2, SortedMap<Int, F64>.new())
+  for key in 0..2 { _ = maps[key].put(key, nan) }
+  expect_all_differ(maps)
+}
+
 test "a NaN is found inside wrapped and recursive types" {
   expect_all_differ([Volts(nan), Volts(1.0)])
   expect_all_differ<Pair>([[nan, 1.0], [nan, 2.0]])
