@@ -91,3 +91,15 @@ test "a large call takes time in proportion to the pieces" {
     expect steps_of_large(many, call) <= 12 * steps_of_large(few, call)
   }
 }
+
+// The runner only counts the bytes of a text that's long.
+const label_size = 100_000
+
+test "a long label isn't compared again for each item that differs" {
+  var buffer = Buffer<u8>.new(:first_wins)
+  _ = buffer.add(0, "a".repeat(4096), "n".repeat(label_size))
+  other = "b".repeat(4096)
+
+  // It takes up to 100,000 steps to go through the items, whatever the label.
+  expect steps_of(() => _ = buffer.add(0, other, "south")) <= 100_000 + label_size
+}
