@@ -24,9 +24,9 @@ fn scattered(policy: Policy, pieces: Capacity) -> Buffer<u8> {
 }
 
 // A full buffer that holds one long fragment, at 1.
-fn solid(policy: Policy, size: Capacity) -> Buffer<u8> {
+fn solid(policy: Policy, size: Capacity, source: Str = "north") -> Buffer<u8> {
   var buffer = Buffer<u8>.new(policy, capacity: size)
-  _ = buffer.add(1, "a".repeat(size), "north") catch _ { panic("nothing overlaps") }
+  _ = buffer.add(1, "a".repeat(size), source) catch _ { panic("nothing overlaps") }
   buffer
 }
 
@@ -69,12 +69,12 @@ test "handing over one piece doesn't visit the others" {
 // Calls that touch every piece.
 type LargeCall = cover_and_hand_over | disagree | holes | stretches | cut_all
 
-fn steps_of_large(take buffer: Buffer<u8>, call: LargeCall) -> Int {
+fn steps_of_large(take buffer: Buffer<u8>, call: LargeCall, source: Str = "south") -> Int {
   same = "a".repeat(buffer.end)
   other = "b".repeat(buffer.end)
   steps_of(() => match call {
-    :cover_and_hand_over => _ = (buffer.add(0, same, "south"), buffer.hand_over())
-    :disagree => _ = buffer.add(0, other, "south") catch :conflicts(_) {}
+    :cover_and_hand_over => _ = (buffer.add(0, same, source), buffer.hand_over())
+    :disagree => _ = buffer.add(0, other, source) catch :conflicts(_) {}
     :holes => _ = buffer.holes()
     :stretches => _ = buffer.stretches()
     :cut_all => _ = buffer.declare_length(0)
@@ -102,4 +102,17 @@ test "a long label isn't compared again for each item that differs" {
 
   // It takes up to 100,000 steps to go through the items, whatever the label.
   expect steps_of(() => _ = buffer.add(0, other, "south")) <= 100_000 + label_size
+}
+
+test "a large call pays for a label by the piece, and not by the item" {
+  policy = each(Policy.all)
+  pieces = 4
+  short = solid(policy, pieces * 4096)
+  long = solid(policy, pieces * 4096, "n".repeat(label_size))
+  source = "s".repeat(label_size)
+
+  // One pass over a label takes a step for every 8 bytes, so this allows 8 passes for each piece.
+  for call in LargeCall.all {
+    expect steps_of_large(long, call, source) - steps_of_large(short, call) <= pieces * label_size
+  }
 }
