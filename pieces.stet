@@ -163,10 +163,31 @@ fn Piece.add_differences<Item: Comparable + Copy + Owned>(
   // Most overlaps agree, and comparing them whole is much faster.
   if @items[low - @start..high - @start] == items[low - start..high - start] { return }
 
+  // Each run of differences is added whole, since adding a stretch takes time for its label.
+  var run_start = low
   for position in low..high {
-    if not agree(@items[position - @start], items[position - start]) {
-      add_stretch(edit differences, Span { start: position, end: position + 1 }, @source)
+    invariant low <= run_start <= position
+    invariant are_joined(differences) and end_by(differences, run_start)
+    invariant every other in run_start..position {
+      differ(@items[other - @start], items[other - start])
     }
+
+    invariant every other: Int {
+      found = if other < run_start { conflict(@at(other), start, items, other) } else { none }
+      source_in(differences, other) == (found else source_in(old differences, other))
+    }
+
+    if agree(@items[position - @start], items[position - start]) {
+      if run_start < position {
+        add_stretch(edit differences, Span { start: run_start, end: position }, @source)
+      }
+
+      run_start = position + 1
+    }
+  }
+
+  if run_start < high {
+    add_stretch(edit differences, Span { start: run_start, end: high }, @source)
   }
 }
 
