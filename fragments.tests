@@ -130,6 +130,18 @@ test "a rejection says why" {
   expect "{Rejection.out_of_range}" == "the fragment starts before 0, or ends past the largest Int"
 }
 
+test "a rejection fits on a line of a log, even if every other item conflicts" {
+  // Two readings of 16-bit samples often agree in just their high bytes.
+  var buffer = Buffer<u8>.new(:reject)
+  _ = buffer.add(0, "aa".repeat(10_000), "tape")
+  _ = buffer.add(0, "ba".repeat(10_000), "disk") catch rejection {
+    expect "{rejection}".size <= 200
+    return
+  }
+
+  panic("the fragment disagrees")
+}
+
 test "a NaN conflicts with a number, but not with another NaN" {
   nan = 0.0 / 0.0
   var samples = Buffer<F64>.new(:first_wins)
