@@ -142,6 +142,16 @@ test "a rejection fits on a line of a log, even if every other item conflicts" {
   panic("the fragment disagrees")
 }
 
+test "a rejection names its first three conflicts, and counts the rest" (
+  first: Stretch,
+  rest: [Stretch],
+) {
+  conflicts = [first] + rest
+  text = "{Rejection.conflicts(conflicts)}"
+  ending = text.strip_prefix("the fragment disagrees with {conflicts.first_items(3)}")
+  expect ending == if conflicts.size <= 3 { "" } else { " and {conflicts.size - 3} more" }
+}
+
 test "a NaN conflicts with a number, but not with another NaN" {
   nan = 0.0 / 0.0
   var samples = Buffer<F64>.new(:first_wins)
