@@ -23,3 +23,4 @@
 - An empty fragment changes nothing, and says nothing about where the sequence ends.
 - Declaring the same length again does nothing.
 - Lists of spans and stretches are in ascending order, and neighbors are joined unless their sources differ.
+- A rejection's message names the first three conflicts and counts the rest. The rejection itself holds them all.

@@ -43,11 +43,18 @@ pub type Rejection =
   | out_of_range              // Its offset is negative, or its end doesn't fit in an Int.
   | conflicts(List<Stretch>)  // The policy is `reject`, and it differs from these held items.
 
+// A fragment can have millions of conflicts, and its message has to fit in a log.
+const max_conflicts_shown = 3
+
 Rejection is Shown {
   fn text(self) -> Text {
     match self {
       :out_of_range => "the fragment starts before 0, or ends past the largest Int"
-      :conflicts(conflicts) => "the fragment disagrees with {conflicts}"
+      :conflicts(conflicts) => {
+        text = "the fragment disagrees with {conflicts.first_items(max_conflicts_shown)}"
+        more = conflicts.size - max_conflicts_shown
+        if more > 0 { "{text} and {more} more" } else { text }
+      }
     }
   }
 }
