@@ -65,7 +65,7 @@ Memory goes by the items that are held, and not by their offsets. Each stored pi
 `add` takes time for its own items, a search, and any pieces that it overlaps or drops. `holes` and `stretches` visit every held piece. test/large.stet prints timings. On one machine, 1 GB in 1,000-byte fragments took 0.2 s in order, and 1.2 s out of order through a 4 MiB buffer that kept dropping.
 
 ## What's proved
-These hold for any calls, on buffers of bytes, floats, texts and `data` records of two floats.
+These hold for any calls, on buffers of bytes, F32s, F64s, texts and `data` records of two F64s.
 - After a fragment is accepted, each position has the item that the policy chose, from the source that supplied it, unless that was dropped.
 - `hand_over` returns exactly the held items from the front up to the first hole, with their sources. No other call moves the front, it never moves back, and nothing is held behind it, so no position is handed over twice.
 - Conflicts are reported exactly where a fragment differs from a held item. Two floats differ if one is less than the other or just one is a NaN, and two records differ if either field does.

@@ -60,6 +60,10 @@ pub proof fn texts_differ_unless_equal(a: Text, b: Text) { claim differ(a, b) ==
 
 pub proof fn floats_differ_by_value(a: F64, b: F64) { claim differ(a, b) == values_differ(a, b) }
 
+pub proof fn short_floats_differ_by_value(a: F32, b: F32) {
+  claim differ(a, b) == (a < b or b < a or a.is_nan() != b.is_nan())
+}
+
 pub proof fn records_differ_if_any_field_does(a: Point, b: Point) {
   claim differ(a, b) == (values_differ(a.x, b.x) or values_differ(a.y, b.y))
 }
@@ -146,6 +150,8 @@ pub fn use_with_bytes(items: [u8]) { use_every_call(items) }
 pub fn use_with_texts(items: [Text]) { use_every_call(items) }
 
 pub fn use_with_floats(items: [F64]) { use_every_call(items) }
+
+pub fn use_with_short_floats(items: [F32]) { use_every_call(items) }
 
 pub fn use_with_records(items: [Point]) { use_every_call(items) }
 
