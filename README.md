@@ -55,14 +55,18 @@ A `Span` runs from `start` up to, but not including, `end`, and a `Stretch` is a
 **The buffer can only compare a fragment with what it still holds.** It forgets what it hands over or drops. To check every source against the others, or to let the last really win, give it no capacity and call `hand_over` once, at the end.
 
 ## When items differ
-Items that are `==` agree, so 0.0 agrees with -0.0. A NaN agrees with any other NaN, and with no number. Items that hold NaNs are compared part by part, through records, tuples, variants and collections, so (NaN, 0.25) agrees with itself and conflicts with (NaN, 0.75).
+Items that are `==` agree, so 0.0 agrees with -0.0. A NaN agrees with any other NaN, and with no number. That goes for F32 and F64, while F16 and BF16 are compared by their bits. Items that hold NaNs are compared part by part, through records, tuples, variants, lists, arrays, deques, maps and sorted maps, so (NaN, 0.25) agrees with itself and conflicts with (NaN, 0.75).
 
-**If a record with private fields holds a NaN, it conflicts even with its own copy,** since the package can't see its fields. To have them compared, write `pub T is Comparable { may read }` in the record's module, and import `Comparable` from this package. Any other type that has `==` is `Comparable` already. Code of yours that's generic in the item asks for `Item: Comparable + Copy + Owned`.
+**If a record with private fields holds a NaN, it conflicts even with its own copy,** since the package can't see its fields. To have them compared, write `pub T is Comparable { may read }` in the record's module, and import `Comparable` from this package. If the record has its own test for `==`, add `skip FIELD` for each field that the test ignores. There's no such remedy for another package's record, or for a stored function with a NaN among its arguments.
+
+Any other type that has `==` is `Comparable` already, unless it has a part whose type is private, and then the compiler says which line to add. Code of yours that's generic in the item asks for `Item: Comparable + Copy + Owned`.
 
 ## Cost
-Memory goes by the items that are held, and not by their offsets. Each stored piece of up to 4,096 items also takes about 100 to 200 bytes, depending on the order of arrival, and its own copy of the source label. The capacity doesn't count those, so keep labels short if fragments are small. `add` stores a fragment before it drops anything, so during that call the buffer can be over its capacity by that fragment.
+Memory goes by the items that are held, and not by their offsets. Each stored piece of up to 4,096 items also takes about 100 to 200 bytes, depending on the order of arrival, and its own copy of the source label. Where `:last_wins` has replaced many small pieces with one, some of their room isn't given back, and as much as 2,000 bytes a piece has been measured. The capacity doesn't count those, so keep labels short if fragments are small. `add` stores a fragment before it drops anything, so during that call the buffer can be over its capacity by that fragment.
 
-`add` takes time for its own items, a search, and any pieces that it overlaps or drops. `holes` and `stretches` visit every held piece. test/large.stet prints timings. On one machine, 1 GB in 1,000-byte fragments took 0.2 s in order, and 1.2 s out of order through a 4 MiB buffer that kept dropping.
+**A list of conflicts can be much larger than the fragment.** Each range takes up to 100 bytes and a copy of a label, and there can be one for every other item, as when two readings of 16-bit samples agree in just their high bytes. For 1 MiB of those, the list took 30 MB with a 5-byte label, and 140 MB with a 200-byte one. To keep it small, add such data in short fragments, or make each sample one item.
+
+`add` takes time for its own items, a search, any pieces that it overlaps or drops, and the ranges that it reports. If items of a recursive type hold a NaN deep inside, comparing them takes time for the square of that depth. `holes` and `stretches` visit every held piece. test/large.stet prints timings. On one machine, 1 GB in 1,000-byte fragments took 0.2 s in order, and 1.2 s out of order through a 4 MiB buffer that kept dropping.
 
 ## What's proved
 These hold for any calls, on buffers of bytes, F32s, F64s, texts and `data` records of two F64s.
@@ -82,9 +86,9 @@ Two are proved there for records of two floats, whatever the sources say. Each i
 
 ## What's only tested
 - **Other item types** run the same code, but have no proofs of their own. That includes finding a NaN inside a tuple, a variant, a collection or a record that lends its fields, which tests/items.tests tries.
-- **Time and memory.** Only the limit on a piece's size is proved. tests/cost.tests counts steps, to check that a small call stays cheap in a large buffer and that a large one grows in proportion. tests/memory.tests runs buffers under memory limits. The timings above were measured once, and nothing checks them.
+- **Time and memory.** Only the limit on a piece's size is proved. tests/cost.tests counts steps, to check that a small call stays cheap in a large buffer, that a large one grows in proportion, and that a long label isn't paid for by the item. tests/memory.tests runs buffers under memory limits. The figures above that are given as measurements were taken once, and nothing checks them.
 - **The wording of messages,** and a span's `size` and `has`.
 
 tests/model.tests also compares the calls with a plain version that has a slot for each position.
 
-The proofs don't cover running out of memory. The sorted map that holds the pieces also panics at 2^48 of them.
+The proofs don't cover running out of memory, and wouldn't refuse a new call of `panic`. The sorted map that holds the pieces also panics at 2^48 of them.

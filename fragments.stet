@@ -16,8 +16,8 @@ pub type Span = spans.Span
 // the same source are joined.
 pub type Stretch = spans.Stretch
 
-// What an item's type has to meet, as every type that has `==` does. Items that hold NaNs are
-// compared part by part. To allow that for a record with private fields, write
+// What an item's type has to meet, as nearly every type that has `==` does. Items that hold NaNs
+// are compared part by part. To allow that for a record with private fields, write
 // `pub T is Comparable { may read }` in its module, or else such items always conflict.
 pub trait Comparable = comparison.Comparable
 

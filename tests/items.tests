@@ -1,5 +1,6 @@
 // Which items conflict, for each kind of type that an item can have.
 import fragments { Buffer, Comparable, Policy, Span, Stretch }
+import half { F16 }
 import sorted { SortedMap }
 
 const nan = 0.0 / 0.0
@@ -214,6 +215,28 @@ test "a type's own test for == is used, even beside a NaN" {
   expect not conflicts(Name { text: "ann" }, Name { text: "Ann" })
   expect not conflicts((nan, Name { text: "ann" }), (nan, Name { text: "Ann" }))
   expect conflicts((nan, Name { text: "ann" }), (nan, Name { text: "Bo" }))
+}
+
+// Only its value counts, so it lends only that.
+type Cached { value: F64, hits: Int = 0 }
+
+Cached is Equal {
+  fn equals(self, other: Self) -> Bool { @value == other.value }
+}
+
+pub Cached is Comparable {
+  may read
+  skip hits
+}
+
+test "a field that's skipped isn't compared beside a NaN" {
+  expect not conflicts(Cached { value: nan, hits: 1 }, Cached { value: nan, hits: 2 })
+  expect conflicts(Cached { value: nan }, Cached { value: 1.0 })
+}
+
+test "16-bit floats are compared by their bits, as their == does" {
+  // 0.0, -0.0 and two NaNs.
+  expect_all_differ([0x0000, 0x8000, 0x7e00, 0x7e01].map(bits => F16.from_bits(u16(bits))))
 }
 
 type Usd = Decimal(2)

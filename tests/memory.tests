@@ -6,7 +6,7 @@ import tasks
 const kib = 1 << 10
 const mib = 1 << 20
 
-// The most that README.md says a piece takes, apart from its items and its label.
+// What README.md says a piece takes, apart from its items and its label, unless it replaced many.
 const piece_bytes = 200
 
 fn limited_to<E: Copy>(memory: Int, work: concurrent fn() fails E) fails E | tasks.StopReport {
@@ -58,6 +58,17 @@ test "a piece that's trimmed gives back the rest of its memory" {
     for number in 0..1000 { _ = buffer.add(number, fragment, "north") }
     for number in reverse 0..1000 { _ = buffer.add(mib + number, fragment, "south") }
     expect buffer.held_count() == 2 * (4096 + 999)
+  })
+}
+
+test "each range that conflicts takes at most 100 bytes, and a copy of its source's label" {
+  source = "n".repeat(each(5, 1000))
+  held = "aa".repeat(10_000)
+  offered = "ba".repeat(10_000)
+  limited_to(10_000 * (100 + source.size) + 64 * kib, () => {
+    var buffer = Buffer<u8>.new(:first_wins)
+    _ = buffer.add(0, held, source)
+    expect buffer.add(0, offered, "south").conflicts.size == 10_000
   })
 }
 
