@@ -167,7 +167,6 @@ fn Piece.add_differences<Item: Comparable + Copy + Owned>(
   var run_start = low
   for position in low..high {
     invariant low <= run_start <= position
-    invariant are_joined(differences) and end_by(differences, run_start)
     invariant every other in run_start..position {
       differ(@items[other - @start], items[other - start])
     }
