@@ -7,6 +7,7 @@ must only panic explicitly
 
 import ./comparison
 import ./pieces { Pieces, conflict, slot_of }
+import ./span_set { SpanSet }
 import ./spans { add_stretch, are_apart, are_joined, covers, end_by, is_before, source_in }
 
 // The positions from `start` up to, but not including, `end`.
@@ -85,9 +86,14 @@ pub type Buffer<Item: Comparable + Copy + Owned> {
   pub readonly end: Int,    // How far the sequence is known to reach.
   is_end_declared: Bool,    // Until it is, the end is that of the farthest fragment.
   pieces: Pieces<Item>,
+  lost: SpanSet,  // What has been given up, and hasn't been passed or supplied since.
 }
   claim 0 <= @front <= @end
   claim every position: Int { @front <= position < @end or @pieces.at(position) is none }
+  claim every position: Int {
+    if @lost.has(position) { @front <= position < @end and @pieces.at(position) is none }
+  }
+
   claim if @capacity is some(capacity) { @pieces.item_count <= capacity }
   claim every method {
     @front >= old @front and @policy == old @policy and @capacity == old @capacity
@@ -96,13 +102,26 @@ pub type Buffer<Item: Comparable + Copy + Owned> {
   claim every method {
     if old @is_end_declared { @is_end_declared and @end == old @end }
   }
+  claim every method except [give_up] {
+    every position: Int {
+      if @lost.has(position) { (old self).lost.has(position) }
+    }
+  }
 
 // Returns an empty buffer. If it has no capacity, it never drops anything.
 pub fn Buffer.new(policy: Policy, capacity: Capacity? = none) -> Buffer<Item> {
   claim result.policy == policy and result.capacity == capacity
   claim result.front == 0 and result.end == 0 and result.length() is none
 
-  Buffer { policy, capacity, front: 0, end: 0, is_end_declared: false, pieces: Pieces.new() }
+  Buffer {
+    policy,
+    capacity,
+    front: 0,
+    end: 0,
+    is_end_declared: false,
+    pieces: Pieces.new(),
+    lost: SpanSet.new(),
+  }
 }
 
 // Returns the item at a position, if it has arrived and hasn't been handed over.
@@ -140,15 +159,25 @@ pub fn Buffer.is_finished(self) -> Bool {
   @length() == @front
 }
 
-// Returns the ranges that are still missing between the front and the end, in order.
+// Returns the ranges between the front and the end that are still missing and aren't lost, in
+// order.
 pub fn Buffer.holes(self) -> List<Span> {
   claim terminates
   claim are_apart(result)
-  claim every position: Int {
-    covers(result, position) == (@front <= position < @end and @at(position) is none)
-  }
+  claim every position: Int { covers(result, position) == @is_in_hole(position) }
 
-  @pieces.gaps(Span { start: @front, end: @end })
+  @holes_in(Span { start: @front, end: @end })
+}
+
+fn Buffer.holes_in(self, span: Span) -> List<Span> { @lost.subtract_from(@pieces.gaps(span)) }
+
+// Returns the lost ranges that the front hasn't passed, in order.
+pub fn Buffer.lost_ranges(self) -> List<Span> {
+  claim terminates
+  claim are_apart(result)
+  claim every position: Int { covers(result, position) == @is_lost(position) }
+
+  @lost.list()
 }
 
 // Returns the sources of the items that are waiting to be handed over.
@@ -163,6 +192,7 @@ pub fn Buffer.stretches(self) -> List<Stretch> {
 // Adds a copy of a fragment whose first item belongs at offset. Any part that's before the front or
 // past the declared length is trimmed, and the policy settles any part that overlaps held items. If
 // the buffer is then over its capacity, the items that are farthest from the front are dropped.
+// A lost position takes an item as a hole does, and is no longer lost even if that item is dropped.
 pub fn Buffer.add(edit self, offset: Int, items: [Item], source: Str) -> Report fails Rejection {
   spec before = old self
   spec is_in_range = offset >= 0 and offset + items.size <= Int.max_value()
@@ -190,6 +220,13 @@ pub fn Buffer.add(edit self, offset: Int, items: [Item], source: Str) -> Report 
     }
   }
 
+  claim if succeeds {
+    every position: Int {
+      @is_lost(position)
+        == (before.is_lost(position) and not offset <= position < offset + items.size)
+    }
+  }
+
   claim if succeeds { result.dropped.is_empty() or @capacity == @held_count() }
   claim if succeeds {
     result.late == max(0, min(offset + items.size, @front) - offset)
@@ -208,6 +245,7 @@ pub fn Buffer.add(edit self, offset: Int, items: [Item], source: Str) -> Report 
   past_end = if @is_end_declared { (offset + items.size - @end).clamp(0, items.size) } else { 0 }
   start = offset + late
   usable = items[late..items.size - past_end]
+  span = Span { start, end: start + usable.size }
   conflicts = @pieces.differences(start, usable)
 
   // If the list has any conflicts, its first position is one where the fragment disagrees.
@@ -220,18 +258,20 @@ pub fn Buffer.add(edit self, offset: Int, items: [Item], source: Str) -> Report 
 
   match @policy {
     :first_wins => {}
-    :last_wins => @pieces.erase(Span { start, end: start + usable.size })
+    :last_wins => @pieces.erase(span)
     :reject => if not conflicts.is_empty() { fail :conflicts(conflicts) }
   }
 
   @pieces.fill(start, usable, source)
-  if not usable.is_empty() { @end = max(@end, start + usable.size) }
+  @lost.erase(span)
+  if not usable.is_empty() { @end = max(@end, span.end) }
   dropped = if @capacity is some(capacity) { @pieces.keep_nearest(capacity) } else { [] }
   Report { conflicts, dropped, late, past_end }
 }
 
 // Declares the total length of the sequence. Any items that are held past it are cut off, and the
-// result says which. Declaring the same length again does nothing.
+// result says which. Lost positions past it are discarded. Declaring the same length again does
+// nothing.
 pub fn Buffer.declare_length(edit self, length: Int) -> List<Stretch> fails LengthError {
   spec declared = (old self).length() else length
 
@@ -258,12 +298,43 @@ pub fn Buffer.declare_length(edit self, length: Int) -> List<Stretch> fails Leng
     }
   }
 
+  claim if succeeds {
+    every position: Int {
+      @is_lost(position) == ((old self).is_lost(position) and position < length)
+    }
+  }
+
   if @is_end_declared and length != @end { fail :already_declared(@end) }
   if length < @front { fail :before_front(@front) }
 
   @end = length
   @is_end_declared = true
+  @lost.erase(Span { start: length, end: Int.max_value() })
   @pieces.truncate(length)
+}
+
+// Gives up on the holes from start up to, but not including, end, and returns the ranges that this
+// made lost. Any part before the front or past the buffer's end is ignored.
+pub fn Buffer.give_up(edit self, start: Int, end: Int) -> List<Span> {
+  claim terminates
+  claim are_apart(result)
+  claim every position: Int {
+    covers(result, position) == (start <= position < end and (old self).is_in_hole(position))
+  }
+
+  claim every position: Int {
+    @is_lost(position) == ((old self).is_lost(position) or covers(result, position))
+  }
+
+  claim identical(self, Buffer { ..old self, lost: @lost })
+
+  low = max(start, @front)
+  high = min(end, @end)
+  if low >= high { return [] }
+
+  holes = @holes_in(Span { start: low, end: high })
+  for hole in holes { @lost.add(hole) }
+  holes
 }
 
 // Removes and returns the items from the front up to the first hole, which may be no items.
@@ -309,6 +380,13 @@ pub type Slot<Item> = pieces.Slot<Item>
 
 // The item that's held at a position, and its source.
 pub spec fn Buffer.at(self, position: Int) -> Slot<Item>? { @pieces.at(position) }
+
+// Whether a position is lost, and the front hasn't passed it.
+pub spec fn Buffer.is_lost(self, position: Int) -> Bool { @lost.has(position) }
+
+pub spec fn Buffer.is_in_hole(self, position: Int) -> Bool {
+  @front <= position < @end and @at(position) is none and not @is_lost(position)
+}
 
 // What belongs at a position once a fragment has been accepted, given room for it.
 spec fn Buffer.choice(self, offered: Slot<Item>?, position: Int) -> Slot<Item>? {

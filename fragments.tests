@@ -264,3 +264,63 @@ test "the largest capacity is as good as none" {
   var buffer = Buffer<u8>.new(:first_wins, capacity: Int.max_value())
   expect buffer.add(0, "ab", "north") == Report {}
 }
+
+test "giving up makes only the holes in a range lost" {
+  var buffer = Buffer<u8>.new(:first_wins)
+  for (offset, text) in [(0, "ab"), (5, "fg"), (10, "k")] { _ = buffer.add(offset, text, "north") }
+  expect buffer.give_up(1, 9) == [span(2, 5), span(7, 9)]
+  expect buffer.give_up(1, 9).is_empty()
+  expect buffer.holes() == [span(9, 10)] and buffer.held_count() == 5
+}
+
+test "lost neighbors are joined, but each call answers only with what it made lost" {
+  var buffer = Buffer<u8>.new(each(Policy.all))
+  _ = buffer.declare_length(9)
+  expect buffer.give_up(3, 5) == [span(3, 5)]
+  expect buffer.give_up(1, 7) == [span(1, 3), span(5, 7)]
+  expect buffer.lost_ranges() == [span(1, 7)] and buffer.holes() == [span(0, 1), span(7, 9)]
+}
+
+test "any range can be given up, and only counts between the front and the end" (
+  start: Int,
+  end: Int,
+) {
+  var buffer = Buffer<u8>.new(:first_wins)
+  _ = buffer.add(0, "ab", "north")
+  _ = buffer.hand_over()
+  _ = buffer.add(3, "d", "north")
+  expected: List<Span> = if start <= 2 < end { [span(2, 3)] } else { [] }
+  expect buffer.give_up(start, end) == expected
+
+  _ = buffer.add(6, "g", "north")
+  expect buffer.lost_ranges() == expected and buffer.holes().last() == span(4, 6)
+}
+
+test "a lost position takes an item, unless its fragment is rejected" {
+  var buffer = Buffer<u8>.new(:reject)
+  _ = buffer.add(6, "z", "disk")
+  _ = buffer.give_up(0, 6)
+  expect buffer.add(2, "xy", "tape") == Report {}
+  expect buffer.lost_ranges() == [span(0, 2), span(4, 6)]
+  expect buffer.add(4, "pqr", "tape") fails :conflicts(_)
+  expect buffer.lost_ranges() == [span(0, 2), span(4, 6)]
+}
+
+test "a lost position whose item is dropped is a hole again, even in the same call" {
+  var buffer = Buffer<u8>.new(:first_wins, capacity: 2)
+  _ = buffer.declare_length(10)
+  _ = buffer.give_up(0, 10)
+  expect buffer.add(8, "yz", "north") == Report {}
+  expect buffer.add(0, "ab", "north").dropped == [stretch(8, 10, "north")]
+  expect buffer.add(2, "cd", "north").dropped == [stretch(2, 4, "north")]
+  expect buffer.holes() == [span(2, 4), span(8, 10)] and buffer.lost_ranges() == [span(4, 8)]
+}
+
+test "a length discards the lost positions past it" {
+  var buffer = Buffer<u8>.new(:first_wins)
+  _ = buffer.add(9, "z", "north")
+  expect buffer.give_up(7, 3).is_empty()
+  expect buffer.give_up(-5, 100) == [span(0, 9)] and buffer.end == 10
+  expect buffer.declare_length(4) == [stretch(9, 10, "north")]
+  expect buffer.lost_ranges() == [span(0, 4)] and not buffer.is_finished()
+}

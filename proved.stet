@@ -160,6 +160,7 @@ fn use_every_call<Item: Comparable + Copy + Owned>(items: [Item]) {
   _ = buffer.add(0, items, "source")
   _ = buffer.declare_length(items.size)
   _ = (buffer.get(0), buffer.source_at(0), buffer.held_count(), buffer.holes(), buffer.stretches())
+  _ = (buffer.give_up(0, items.size), buffer.lost_ranges())
   _ = buffer.hand_over()
   _ = (buffer.length(), buffer.is_finished())
 }

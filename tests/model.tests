@@ -9,6 +9,7 @@ data Model {
   policy: Policy,
   capacity: Int?,
   slots: List<Slot?> = [],  // One for each position that's known to exist.
+  lost: Set<Int> = Set(),
   front: Int = 0,
   length: Int? = none,
 }
@@ -26,6 +27,7 @@ fn Model.add(edit self, offset: Int, items: [u8], source: Str) -> Report? {
       report.past_end += 1
     } else {
       @slots.grow_to(position + 1, none)
+      _ = @lost.swap_remove(position)
       if @slots[position] is none or @policy == :last_wins {
         @slots[position] = Slot { item, source }
       }
@@ -73,8 +75,18 @@ fn Model.declare_length(edit self, length: Int) -> List<Stretch>? {
   cut = @stretches(length, @slots.size)
   @slots.truncate(length)
   @slots.grow_to(length, none)
+  @lost.retain(position => position < length)
   @length = length
   cut
+}
+
+fn Model.give_up(edit self, start: Int, end: Int) -> List<Span> {
+  found = @spans_where(position => start <= position < end and @is_in_hole(position))
+  for span in found {
+    for position in span.start..span.end { _ = @lost.add(position) }
+  }
+
+  found
 }
 
 fn Model.hand_over(edit self) -> List<u8> {
@@ -100,10 +112,15 @@ fn Model.stretches(self, start: Int, end: Int) -> List<Stretch> {
   joined(found)
 }
 
-fn Model.holes(self) -> List<Span> {
+fn Model.is_in_hole(self, position: Int) -> Bool {
+  @slots[position] is none and not @lost.has(position)
+}
+
+// The positions between the front and the end that pass a test.
+fn Model.spans_where(self, passes: fn(Int) -> Bool) -> List<Span> {
   var found = List<(Int, Text)>()
   for position in @front..@slots.size {
-    if @slots[position] is none { found.push((position, "")) }
+    if passes(position) { found.push((position, "")) }
   }
 
   joined(found).map(stretch => stretch.span)
@@ -152,6 +169,10 @@ fn Pair.declare_length(edit self, length: Int) {
   expect expected == cut
 }
 
+fn Pair.give_up(edit self, start: Int, end: Int) {
+  expect @buffer.give_up(start, end) == @model.give_up(start, end)
+}
+
 fn Pair.hand_over(edit self) {
   prefix = @buffer.hand_over()
   expect prefix.offset == @model.front
@@ -163,7 +184,8 @@ fn Pair.expect_same_state(self) {
   expect @buffer.front == @model.front and @buffer.end == @model.slots.size
   expect @buffer.length() == @model.length
   expect @buffer.is_finished() == (@model.length == @model.front)
-  expect @buffer.holes() == @model.holes()
+  expect @buffer.holes() == @model.spans_where(position => @model.is_in_hole(position))
+  expect @buffer.lost_ranges() == @model.spans_where(position => @model.lost.has(position))
   expect @buffer.stretches() == @model.stretches(@model.front, @model.slots.size)
   expect @buffer.held_count() == @model.slots[@model.front..].count(slot => slot is not none)
 }
@@ -181,7 +203,13 @@ type Bit = u8 where it <= 1
 type Bits = List<Bit> where it.size <= 8
 type Source = north | south
 type SmallCapacity = Int where 1 <= it <= 10
-type Step = add(Position, Bits, Source) | declare_length(Position) | hand_over
+type Bound = Int where -2 <= it <= 30
+
+type Step =
+  | add(Position, Bits, Source)
+  | declare_length(Position)
+  | give_up(Bound, Bound)
+  | hand_over
 
 test "any calls give the plain version's answers" (
   policy: Policy,
@@ -193,6 +221,7 @@ test "any calls give the plain version's answers" (
     match step {
       :add(offset, bits, source) => pair.add(offset, bits.map(bit => u8(bit)), source.name)
       :declare_length(length) => pair.declare_length(length)
+      :give_up(start, end) => pair.give_up(start, end)
       :hand_over => pair.hand_over()
     }
 
@@ -232,6 +261,28 @@ test "so do fragments that are too long to be stored in one piece" {
     if rng.below(3) == 0 { items[rng.below(items.size)] = 255 }
     pair.add(offset, items, Source.all[rng.below(2)].name)
     if rng.below(4) == 0 { pair.hand_over() }
+    pair.expect_same_state()
+  }
+
+  pair.expect_same_items()
+}
+
+// Random calls seldom give up on much before they've fixed a short length, so these runs are long,
+// and stay just ahead of the front.
+test "so do long runs that keep giving up" {
+  var pair = Pair.new(each(Policy.all), each(none, 6)), rng = random.new(each(1, 2, 3))
+  for step in 0..400 {
+    start = max(0, pair.model.front + rng.below(24) - 2)
+    match rng.below(5) {
+      0 | 1 => {
+        items = List.filled_by(rng.below(4), _ => u8(rng.below(2)))
+        pair.add(start, items, Source.all[rng.below(2)].name)
+      }
+      2 | 3 => pair.give_up(start - 2, start + rng.below(8) - 3)
+      else => pair.hand_over()
+    }
+
+    if step == 360 { pair.declare_length(pair.model.front + 12) }
     pair.expect_same_state()
   }
 
