@@ -63,7 +63,7 @@ Rejection is Shown {
 // Why a length was refused. The buffer is as it was.
 pub type LengthError =
   | already_declared(Int)  // It isn't the length that was declared before.
-  | before_front(Int)      // It's less than the number of items that have been handed over.
+  | before_front(Int)      // It's less than the number of positions that have been handed over.
 
 LengthError is Shown {
   fn text(self) -> Text {
@@ -76,19 +76,25 @@ LengthError is Shown {
 
 // The next part of the sequence, and who supplied it. The first item is at offset. The stretches
 // count from the start of the whole sequence too, and not from the start of this part.
-pub data Prefix<Item: Owned> { offset: Int, items: List<Item>, stretches: List<Stretch> }
+pub data Prefix<Item: Owned> {
+  offset: Int,
+  items: List<Item>,
+  stretches: List<Stretch>,
+  lost: Span? = none,  // The positions that were passed without items, which end at offset.
+}
 
 // Holds the items that have arrived until they're handed over.
 pub type Buffer<Item: Comparable + Copy + Owned> {
   pub readonly policy: Policy,
   pub readonly capacity: Capacity?,
-  pub readonly front: Int,  // Everything before this position has been handed over.
-  pub readonly end: Int,    // How far the sequence is known to reach.
-  is_end_declared: Bool,    // Until it is, the end is that of the farthest fragment.
+  pub readonly front: Int,        // All before this has been handed over, as an item or as lost.
+  pub readonly end: Int,          // How far the sequence is known to reach.
+  pub readonly lost_passed: Int,  // How many of the positions before the front were lost.
+  is_end_declared: Bool,          // Until it is, the end is that of the farthest fragment.
   pieces: Pieces<Item>,
   lost: SpanSet,  // What has been given up, and hasn't been passed or supplied since.
 }
-  claim 0 <= @front <= @end
+  claim 0 <= @lost_passed <= @front <= @end
   claim every position: Int { @front <= position < @end or @pieces.at(position) is none }
   claim every position: Int {
     if @lost.has(position) { @front <= position < @end and @pieces.at(position) is none }
@@ -98,7 +104,9 @@ pub type Buffer<Item: Comparable + Copy + Owned> {
   claim every method {
     @front >= old @front and @policy == old @policy and @capacity == old @capacity
   }
-  claim every method except [hand_over] { @front == old @front }
+  claim every method except [hand_over] {
+    @front == old @front and @lost_passed == old @lost_passed
+  }
   claim every method {
     if old @is_end_declared { @is_end_declared and @end == old @end }
   }
@@ -112,12 +120,14 @@ pub type Buffer<Item: Comparable + Copy + Owned> {
 pub fn Buffer.new(policy: Policy, capacity: Capacity? = none) -> Buffer<Item> {
   claim result.policy == policy and result.capacity == capacity
   claim result.front == 0 and result.end == 0 and result.length() is none
+  claim result.lost_passed == 0
 
   Buffer {
     policy,
     capacity,
     front: 0,
     end: 0,
+    lost_passed: 0,
     is_end_declared: false,
     pieces: Pieces.new(),
     lost: SpanSet.new(),
@@ -152,7 +162,8 @@ pub fn Buffer.length(self) -> Int? {
   if @is_end_declared { @end } else { none }
 }
 
-// Whether the length has been declared, and every item has been handed over.
+// Whether the length has been declared, and every position has been handed over, as an item or as
+// lost.
 pub fn Buffer.is_finished(self) -> Bool {
   claim result == (@is_end_declared and @front == @end)
 
@@ -337,23 +348,44 @@ pub fn Buffer.give_up(edit self, start: Int, end: Int) -> List<Span> {
   holes
 }
 
-// Removes and returns the items from the front up to the first hole, which may be no items.
+// Passes any lost positions at the front. Then removes and returns the items that follow, up to the
+// next position that has none. Repeat it until it gives neither a lost range nor items.
 pub fn Buffer.hand_over(edit self) -> Prefix<Item> {
   claim terminates
-  claim result.offset == old @front and @front == old @front + result.items.size
+  claim if result.lost is some(lost) {
+    old @front == lost.start < lost.end == result.offset
+  } else {
+    old @front == result.offset
+  }
+
+  claim every position in old @front..result.offset { (old self).is_lost(position) }
+  claim not (old self).is_lost(result.offset)
+  claim @lost_passed == old @lost_passed + result.offset - old @front
+  claim @front == result.offset + result.items.size
   claim (old self).at(@front) is none
   claim (old self).has_prefix(result)
   claim every position: Int {
     identical(@at(position), if position < @front { none } else { (old self).at(position) })
   }
 
+  claim every position: Int {
+    @is_lost(position) == ((old self).is_lost(position) and position >= @front)
+  }
+
   claim @end == old @end and @is_end_declared == old @is_end_declared
 
-  var prefix = Prefix<Item> { offset: @front, items: [], stretches: [] }
+  offset = @lost.skip(@front)
+  var prefix = Prefix<Item> { offset, items: [], stretches: [] }
+  if @front < offset {
+    passed = Span { start: @front, end: offset }
+    prefix.lost = passed
+    @lost.erase(passed)
+    @lost_passed += passed.size()
+    @front = offset
+  }
+
   while @pieces.pop_at(@front) is some(piece) {
-    invariant prefix.offset == old @front
-      and @front == old @front + prefix.items.size
-      and @front <= @end
+    invariant prefix.offset == offset and @front == offset + prefix.items.size and @front <= @end
     invariant (old self).has_prefix(prefix) and end_by(prefix.stretches, @front)
     invariant every position: Int {
       identical(

@@ -265,12 +265,28 @@ test "the largest capacity is as good as none" {
   expect buffer.add(0, "ab", "north") == Report {}
 }
 
-test "giving up makes only the holes in a range lost" {
+// What a hand-over gives when all of its items are from north.
+fn handed(offset: Int, text: Str, lost: Span? = none) -> Prefix<u8> {
+  var prefix = Prefix<u8> { offset, items: copy text.bytes, stretches: [], lost }
+  if not text.is_empty() {
+    prefix.stretches.push(stretch(offset, offset + text.size, "north"))
+  }
+
+  prefix
+}
+
+test "giving up makes only the holes in a range lost, and each hand-over passes one range" {
   var buffer = Buffer<u8>.new(:first_wins)
   for (offset, text) in [(0, "ab"), (5, "fg"), (10, "k")] { _ = buffer.add(offset, text, "north") }
   expect buffer.give_up(1, 9) == [span(2, 5), span(7, 9)]
   expect buffer.give_up(1, 9).is_empty()
   expect buffer.holes() == [span(9, 10)] and buffer.held_count() == 5
+
+  expect buffer.hand_over() == handed(0, "ab")
+  expect buffer.hand_over() == handed(5, "fg", lost: span(2, 5))
+  expect buffer.hand_over() == handed(9, "", lost: span(7, 9))
+  expect buffer.hand_over() == handed(9, "")
+  expect buffer.lost_passed == 5
 }
 
 test "lost neighbors are joined, but each call answers only with what it made lost" {
@@ -296,7 +312,7 @@ test "any range can be given up, and only counts between the front and the end" 
   expect buffer.lost_ranges() == expected and buffer.holes().last() == span(4, 6)
 }
 
-test "a lost position takes an item, unless its fragment is rejected" {
+test "a lost position takes an item, unless its fragment is rejected or the front has passed" {
   var buffer = Buffer<u8>.new(:reject)
   _ = buffer.add(6, "z", "disk")
   _ = buffer.give_up(0, 6)
@@ -304,6 +320,11 @@ test "a lost position takes an item, unless its fragment is rejected" {
   expect buffer.lost_ranges() == [span(0, 2), span(4, 6)]
   expect buffer.add(4, "pqr", "tape") fails :conflicts(_)
   expect buffer.lost_ranges() == [span(0, 2), span(4, 6)]
+
+  prefix = buffer.hand_over()
+  expect prefix.lost == span(0, 2) and prefix.offset == 2 and prefix.items == "xy"
+  expect prefix.stretches == [stretch(2, 4, "tape")]
+  expect buffer.add(0, "mn", "tape") == Report { late: 2 }
 }
 
 test "a lost position whose item is dropped is a hole again, even in the same call" {
@@ -316,11 +337,27 @@ test "a lost position whose item is dropped is a hole again, even in the same ca
   expect buffer.holes() == [span(2, 4), span(8, 10)] and buffer.lost_ranges() == [span(4, 8)]
 }
 
-test "a length discards the lost positions past it" {
+test "a length discards the lost positions past it, and a buffer can finish with losses" {
   var buffer = Buffer<u8>.new(:first_wins)
   _ = buffer.add(9, "z", "north")
   expect buffer.give_up(7, 3).is_empty()
   expect buffer.give_up(-5, 100) == [span(0, 9)] and buffer.end == 10
   expect buffer.declare_length(4) == [stretch(9, 10, "north")]
   expect buffer.lost_ranges() == [span(0, 4)] and not buffer.is_finished()
+  expect buffer.hand_over() == handed(4, "", lost: span(0, 4))
+  expect buffer.is_finished() and buffer.lost_passed == 4
+}
+
+test "a huge lost range is passed at once" {
+  far = each(1_000_000_000_000_000, Int.max_value() - 1)
+  var buffer = Buffer<u8>.new(:first_wins)
+  _ = buffer.add(far, "z", "north")
+  expect buffer.give_up(0, Int.max_value()) == [span(0, far)]
+  expect buffer.hand_over() == handed(far, "z", lost: span(0, far))
+  expect buffer.lost_passed == far
+}
+
+test "a prefix that's built without a lost range equals one that passed nothing" {
+  var buffer = Buffer<u8>.new(:first_wins)
+  expect buffer.hand_over() == Prefix<u8> { offset: 0, items: [], stretches: [] }
 }

@@ -26,6 +26,14 @@ pub fn SpanSet.list(self) -> List<Span> {
   list
 }
 
+// Returns the first position from this one on that isn't in the set.
+pub fn SpanSet.skip(self, start: Int) -> Int {
+  claim result >= start and not @has(result)
+  claim every position in start..result { @has(position) }
+
+  if @first_ending_after(start) is some(next) and next.start <= start { next.end } else { start }
+}
+
 // Returns the parts of some spans that aren't in the set, in order.
 pub fn SpanSet.subtract_from(self, take spans: List<Span>) -> List<Span> {
   proved require are_apart(spans)

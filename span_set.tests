@@ -48,6 +48,10 @@ test "a set agrees with a mark for each position" (steps: List<Step>, others: [B
     }
 
     expect set.list() == spans_of(marks)
+    for start in 0..=size {
+      expect set.skip(start) == start + (marks[start..].find(false) else size - start)
+    }
+
     expect set.subtract_from(spans_of(others))
       == spans_of(List.filled_by(size, position => others[position] and not marks[position]))
   }

@@ -1,6 +1,6 @@
 // Compares the package with a plain version that has a slot for each position. The plain version is
 // written from SPEC.md and NOTES.md, and calls none of the package's code.
-import fragments { Buffer, Capacity, LengthError, Policy, Report, Span, Stretch }
+import fragments { Buffer, Capacity, LengthError, Policy, Prefix, Report, Span, Stretch }
 import random
 
 data Slot { item: u8, source: Text }
@@ -11,6 +11,7 @@ data Model {
   slots: List<Slot?> = [],  // One for each position that's known to exist.
   lost: Set<Int> = Set(),
   front: Int = 0,
+  lost_passed: Int = 0,
   length: Int? = none,
 }
 
@@ -89,14 +90,23 @@ fn Model.give_up(edit self, start: Int, end: Int) -> List<Span> {
   found
 }
 
-fn Model.hand_over(edit self) -> List<u8> {
+fn Model.hand_over(edit self) -> Prefix<u8> {
+  start = @front
+  while @lost.has(@front) {
+    _ = @lost.swap_remove(@front)
+    @lost_passed += 1
+    @front += 1
+  }
+
+  offset = @front
   var items = List<u8>()
   while @slot(@front) is some(slot) {
     items.push(slot.item)
     @front += 1
   }
 
-  items
+  lost: Span? = if start < offset { Span { start, end: offset } } else { none }
+  Prefix { offset, items, stretches: @stretches(offset, @front), lost }
 }
 
 fn Model.slot(self, position: Int) -> Slot? {
@@ -173,16 +183,11 @@ fn Pair.give_up(edit self, start: Int, end: Int) {
   expect @buffer.give_up(start, end) == @model.give_up(start, end)
 }
 
-fn Pair.hand_over(edit self) {
-  prefix = @buffer.hand_over()
-  expect prefix.offset == @model.front
-  expect prefix.items == @model.hand_over()
-  expect prefix.stretches == @model.stretches(prefix.offset, @model.front)
-}
+fn Pair.hand_over(edit self) { expect @buffer.hand_over() == @model.hand_over() }
 
 fn Pair.expect_same_state(self) {
   expect @buffer.front == @model.front and @buffer.end == @model.slots.size
-  expect @buffer.length() == @model.length
+  expect @buffer.length() == @model.length and @buffer.lost_passed == @model.lost_passed
   expect @buffer.is_finished() == (@model.length == @model.front)
   expect @buffer.holes() == @model.spans_where(position => @model.is_in_hole(position))
   expect @buffer.lost_ranges() == @model.spans_where(position => @model.lost.has(position))
