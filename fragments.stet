@@ -31,6 +31,9 @@ pub type Policy =
 // The most items that a buffer holds between calls. With no room at all, it could never advance.
 pub type Capacity = Int where it >= 1
 
+// How many items have to be held before a hand-over stops waiting for what's missing at the front.
+pub type Patience = Int where it >= 1
+
 // What happened to a fragment that was accepted.
 pub data Report {
   conflicts: List<Stretch> = [],  // Where it differed from held items, and who had supplied those.
@@ -350,7 +353,12 @@ pub fn Buffer.give_up(edit self, start: Int, end: Int) -> List<Span> {
 
 // Passes any lost positions at the front. Then removes and returns the items that follow, up to the
 // next position that has none. Repeat it until it gives neither a lost range nor items.
-pub fn Buffer.hand_over(edit self) -> Prefix<Item> {
+//
+// If it's given a patience, and at least that many items are held, it passes everything up to the
+// first of them as lost.
+pub fn Buffer.hand_over(edit self, patience: Patience? = none) -> Prefix<Item> {
+  spec is_out_of_patience = patience is some(limit) and old @pieces.item_count >= limit
+
   claim terminates
   claim if result.lost is some(lost) {
     old @front == lost.start < lost.end == result.offset
@@ -358,8 +366,12 @@ pub fn Buffer.hand_over(edit self) -> Prefix<Item> {
     old @front == result.offset
   }
 
-  claim every position in old @front..result.offset { (old self).is_lost(position) }
+  claim every position in old @front..result.offset {
+    (old self).at(position) is none and (is_out_of_patience or (old self).is_lost(position))
+  }
+
   claim not (old self).is_lost(result.offset)
+  claim if is_out_of_patience { not result.items.is_empty() }
   claim @lost_passed == old @lost_passed + result.offset - old @front
   claim @front == result.offset + result.items.size
   claim (old self).at(@front) is none
@@ -374,7 +386,7 @@ pub fn Buffer.hand_over(edit self) -> Prefix<Item> {
 
   claim @end == old @end and @is_end_declared == old @is_end_declared
 
-  offset = @lost.skip(@front)
+  offset = @next_offset(patience)
   var prefix = Prefix<Item> { offset, items: [], stretches: [] }
   if @front < offset {
     passed = Span { start: @front, end: offset }
@@ -403,6 +415,17 @@ pub fn Buffer.hand_over(edit self) -> Prefix<Item> {
   }
 
   prefix
+}
+
+// Returns where a hand-over's items would start. It passes everything before that as lost.
+fn Buffer.next_offset(self, patience: Patience?) -> Int {
+  if patience is some(limit)
+      and @held_count() >= limit
+      and @pieces.first_position() is some(first) {
+    first
+  } else {
+    @lost.skip(@front)
+  }
 }
 
 // The claims above are written in terms of these definitions, which are never compiled.

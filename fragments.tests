@@ -361,3 +361,34 @@ test "a prefix that's built without a lost range equals one that passed nothing"
   var buffer = Buffer<u8>.new(:first_wins)
   expect buffer.hand_over() == Prefix<u8> { offset: 0, items: [], stretches: [] }
 }
+
+test "patience runs out once that many items are held" {
+  var buffer = Buffer<u8>.new(:first_wins)
+  _ = buffer.declare_length(9)
+  _ = buffer.add(2, "cd", "north")
+  _ = buffer.add(6, "g", "north")
+  expect buffer.hand_over(patience: 4) == handed(0, "")
+  expect buffer.hand_over(patience: 3) == handed(2, "cd", lost: span(0, 2))
+  expect buffer.hand_over(patience: 3) == handed(4, "")
+  expect buffer.hand_over(patience: 1) == handed(6, "g", lost: span(4, 6))
+  expect buffer.hand_over(patience: 1) == handed(7, "")
+  expect buffer.holes() == [span(7, 9)]
+}
+
+test "patience passes holes and lost positions as one range" {
+  var buffer = Buffer<u8>.new(:first_wins)
+  _ = buffer.add(8, "z", "north")
+  _ = (buffer.give_up(0, 2), buffer.give_up(4, 5))
+  expect buffer.hand_over(patience: 1) == handed(8, "z", lost: span(0, 8))
+  expect buffer.lost_ranges().is_empty() and buffer.lost_passed == 8
+  expect buffer.declare_length(3) fails :before_front(9)
+}
+
+test "patience changes nothing while the front has an item, or too few are held" {
+  var buffer = Buffer<u8>.new(:first_wins)
+  _ = (buffer.add(0, "a", "north"), buffer.add(5, "f", "north"))
+  _ = buffer.give_up(1, 3)
+  expect buffer.hand_over(patience: 1) == handed(0, "a")
+  expect buffer.hand_over(patience: each(2, Int.max_value())) == handed(3, "", lost: span(1, 3))
+  expect buffer.holes() == [span(3, 5)]
+}

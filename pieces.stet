@@ -58,6 +58,17 @@ pub fn Pieces.source_at(self, position: Int) -> Text? {
   if piece.start <= position { piece.source } else { none }
 }
 
+// Returns the first position that has an item.
+pub fn Pieces.first_position(self) -> Int? {
+  claim if result is some(first) {
+    @at(first) is not none and every position: Int { position >= first or @at(position) is none }
+  } else {
+    @item_count == 0
+  }
+
+  (try @by_end.first()).value.start
+}
+
 // Returns the parts of a span that have no items, in order.
 pub fn Pieces.gaps(self, span: Span) -> List<Span> {
   claim are_apart(result)

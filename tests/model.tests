@@ -1,6 +1,6 @@
 // Compares the package with a plain version that has a slot for each position. The plain version is
 // written from SPEC.md and NOTES.md, and calls none of the package's code.
-import fragments { Buffer, Capacity, LengthError, Policy, Prefix, Report, Span, Stretch }
+import fragments { Buffer, Capacity, LengthError, Patience, Policy, Prefix, Report, Span, Stretch }
 import random
 
 data Slot { item: u8, source: Text }
@@ -90,9 +90,10 @@ fn Model.give_up(edit self, start: Int, end: Int) -> List<Span> {
   found
 }
 
-fn Model.hand_over(edit self) -> Prefix<u8> {
+fn Model.hand_over(edit self, patience: Int?) -> Prefix<u8> {
   start = @front
-  while @lost.has(@front) {
+  is_out_of_patience = patience is some(limit) and @slot(@front) is none and @held_count() >= limit
+  while @lost.has(@front) or (is_out_of_patience and @slot(@front) is none) {
     _ = @lost.swap_remove(@front)
     @lost_passed += 1
     @front += 1
@@ -108,6 +109,8 @@ fn Model.hand_over(edit self) -> Prefix<u8> {
   lost: Span? = if start < offset { Span { start, end: offset } } else { none }
   Prefix { offset, items, stretches: @stretches(offset, @front), lost }
 }
+
+fn Model.held_count(self) -> Int { @slots[@front..].count(slot => slot is not none) }
 
 fn Model.slot(self, position: Int) -> Slot? {
   if @front <= position < @slots.size { @slots[position] } else { none }
@@ -183,7 +186,9 @@ fn Pair.give_up(edit self, start: Int, end: Int) {
   expect @buffer.give_up(start, end) == @model.give_up(start, end)
 }
 
-fn Pair.hand_over(edit self) { expect @buffer.hand_over() == @model.hand_over() }
+fn Pair.hand_over(edit self, patience: Patience? = none) {
+  expect @buffer.hand_over(patience) == @model.hand_over(patience)
+}
 
 fn Pair.expect_same_state(self) {
   expect @buffer.front == @model.front and @buffer.end == @model.slots.size
@@ -192,7 +197,7 @@ fn Pair.expect_same_state(self) {
   expect @buffer.holes() == @model.spans_where(position => @model.is_in_hole(position))
   expect @buffer.lost_ranges() == @model.spans_where(position => @model.lost.has(position))
   expect @buffer.stretches() == @model.stretches(@model.front, @model.slots.size)
-  expect @buffer.held_count() == @model.slots[@model.front..].count(slot => slot is not none)
+  expect @buffer.held_count() == @model.held_count()
 }
 
 fn Pair.expect_same_items(self) {
@@ -208,13 +213,14 @@ type Bit = u8 where it <= 1
 type Bits = List<Bit> where it.size <= 8
 type Source = north | south
 type SmallCapacity = Int where 1 <= it <= 10
+type SmallPatience = Int where 1 <= it <= 10
 type Bound = Int where -2 <= it <= 30
 
 type Step =
   | add(Position, Bits, Source)
   | declare_length(Position)
   | give_up(Bound, Bound)
-  | hand_over
+  | hand_over(SmallPatience?)
 
 test "any calls give the plain version's answers" (
   policy: Policy,
@@ -227,7 +233,7 @@ test "any calls give the plain version's answers" (
       :add(offset, bits, source) => pair.add(offset, bits.map(bit => u8(bit)), source.name)
       :declare_length(length) => pair.declare_length(length)
       :give_up(start, end) => pair.give_up(start, end)
-      :hand_over => pair.hand_over()
+      :hand_over(patience) => pair.hand_over(patience)
     }
 
     pair.expect_same_state()
@@ -284,7 +290,7 @@ test "so do long runs that keep giving up" {
         pair.add(start, items, Source.all[rng.below(2)].name)
       }
       2 | 3 => pair.give_up(start - 2, start + rng.below(8) - 3)
-      else => pair.hand_over()
+      else => pair.hand_over(Patience.of(rng.below(10)))
     }
 
     if step == 360 { pair.declare_length(pair.model.front + 12) }
