@@ -1,6 +1,6 @@
 // Rebuilds a long sequence from fragments that arrive in several patterns, checks every item that's
 // handed over, and prints how long each pattern took.
-import fragments { Buffer }
+import fragments { Buffer, Patience, Span }
 import random
 
 const mib = 1 << 20
@@ -9,7 +9,7 @@ const mib = 1 << 20
 const period = 251
 
 // Sends parts of the sequence to a buffer, and checks what comes back.
-type Transfer { buffer: Buffer<u8>, sequence: List<u8>, received: Int = 0 }
+type Transfer { buffer: Buffer<u8>, sequence: List<u8>, received: Int = 0, lost: List<Span> = [] }
 
 fn Transfer.new(take buffer: Buffer<u8>, largest_fragment: Int) -> Transfer {
   Transfer {
@@ -23,10 +23,28 @@ fn Transfer.send(edit self, offset: Int, size: Int, source: Str) {
   if not report.conflicts.is_empty() { panic("fragments that agree were said to conflict") }
 }
 
-fn Transfer.receive(edit self) {
-  for chunk in @buffer.hand_over().items.chunks(mib) {
+fn Transfer.check(edit self, items: [u8]) {
+  for chunk in items.chunks(mib) {
     if not @sequence[@received % period..].starts_with(chunk) { panic("wrong items") }
     @received += chunk.size
+  }
+}
+
+fn Transfer.receive(edit self) { @check(@buffer.hand_over().items) }
+
+// Hands over until nothing comes. What's lost counts as received.
+fn Transfer.receive_with_losses(edit self, patience: Patience? = none) {
+  loop {
+    prefix = @buffer.hand_over(patience)
+    if prefix.lost is some(lost) {
+      if lost.start != @received { panic("wrong lost range") }
+      @lost.push(lost)
+      @received = lost.end
+    } else if prefix.items.is_empty() {
+      return
+    }
+
+    @check(prefix.items)
   }
 }
 
@@ -87,6 +105,41 @@ fn lossy(length: Int, capacity: Int) -> Int {
   transfer.received
 }
 
+// A live recording of 100,000 packets loses one in a thousand. Returns how many bytes came.
+fn live() -> Int {
+  var transfer = Transfer.new(Buffer.new(:first_wins, capacity: 4_000_000), 1000), sent = 0
+  for number in 0..100_000 {
+    if number % 1000 == 500 { continue }
+    transfer.send(number * 1000, 1000, "broadcast")
+    sent += 1000
+    handed = transfer.buffer.front - transfer.buffer.lost_passed
+    if handed + transfer.buffer.held_count() != sent { panic("something was dropped") }
+    transfer.receive_with_losses(patience: 50_000)
+  }
+
+  starts = ascending(100).map(number => number * 1_000_000 + 500_000)
+  if transfer.lost != starts.map(start => Span { start, end: start + 1000 }) {
+    panic("wrong lost ranges")
+  }
+
+  transfer.received - transfer.buffer.lost_passed
+}
+
+// Of every four positions, two are given up, one of those then arrives, and the rest is given up.
+fn riddled(ranges: Int) -> Int {
+  var transfer = Transfer.new(Buffer.new(:reject), 1)
+  _ = transfer.buffer.declare_length(4 * ranges)
+  numbers = shuffled(ranges)
+  for number in numbers { _ = transfer.buffer.give_up(4 * number, 4 * number + 2) }
+  for number in numbers { transfer.send(4 * number + 1, 1, "repair") }
+  if transfer.buffer.lost_ranges().size != ranges { panic("wrong lost ranges") }
+  if transfer.buffer.holes() != transfer.buffer.give_up(0, 4 * ranges) { panic("wrong holes") }
+
+  transfer.receive_with_losses()
+  if transfer.buffer.lost_passed != 3 * ranges { panic("wrong number of lost positions") }
+  transfer.received
+}
+
 fn time<E>(name: Str, expected: Int, run: fn() -> Int fails E) fails E {
   start = Clock.monotonic()
   if run() != expected { panic("the sequence wasn't all handed over") }
@@ -121,4 +174,6 @@ fn main() {
     1_000_000_000,
     () => lossy(1_000_000_000, 4 * mib),
   )
+  time("100 MB with patience, less one packet in a thousand", 99_900_000, () => live())
+  time("1,000,000 lost ranges, shuffled", 4_000_000, () => riddled(1_000_000))
 }

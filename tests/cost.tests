@@ -92,6 +92,73 @@ test "a large call takes time in proportion to the pieces" {
   }
 }
 
+// Like `scattered`, but with every hole given up.
+fn abandoned(policy: Policy, pieces: Capacity) -> Buffer<u8> {
+  var buffer = scattered(policy, pieces)
+  _ = buffer.give_up(0, buffer.end)
+  buffer
+}
+
+// A buffer with no items, in which every other position is lost, starting at 1.
+fn striped(ranges: Capacity) -> Buffer<u8> {
+  var buffer = Buffer<u8>.new(:first_wins)
+  _ = buffer.declare_length(2 * ranges) catch _ { panic("it's the first length") }
+  for number in 0..ranges { _ = buffer.give_up(2 * number + 1, 2 * number + 2) }
+  buffer
+}
+
+fn steps_of_giving_up(take buffer: Buffer<u8>, start: Int, end: Int) -> Int {
+  steps_of(() => _ = buffer.give_up(start, end))
+}
+
+fn steps_of_patience(take buffer: Buffer<u8>) -> Int {
+  steps_of(() => _ = buffer.hand_over(patience: 1))
+}
+
+test "a small call doesn't visit the lost ranges that it leaves alone" {
+  buffer = abandoned(each(Policy.all), 16_000)
+  for call in SmallCall.all { expect steps_of_small(buffer, call) <= max_small_steps }
+  expect steps_of_patience(buffer) <= max_small_steps
+}
+
+test "giving up a few positions doesn't visit the other pieces or lost ranges" {
+  for buffer in [scattered(:first_wins, 16_000), striped(16_000)] {
+    for start in [0, buffer.end / 2, buffer.end - 5] {
+      expect steps_of_giving_up(buffer, start, start + 5) <= max_small_steps
+    }
+  }
+}
+
+test "a large call takes time in proportion to the lost ranges" {
+  few = abandoned(:first_wins, 1000)
+  many = abandoned(:first_wins, 8000)
+  for call in LargeCall.all {
+    expect steps_of_large(many, call) <= 12 * steps_of_large(few, call)
+  }
+
+  expect steps_of(() => _ = many.lost_ranges()) <= 12 * steps_of(() => _ = few.lost_ranges())
+}
+
+test "so does joining them, whether by giving up or by patience" {
+  var few = striped(1000), many = striped(8000)
+  _ = (few.add(few.end - 1, "a", "north"), many.add(many.end - 1, "a", "north"))
+  expect steps_of_giving_up(many, 0, many.end) <= 12 * steps_of_giving_up(few, 0, few.end)
+  expect steps_of_patience(many) <= 12 * steps_of_patience(few)
+}
+
+fn steps_of_losing(size: Int) -> Int {
+  var buffer = Buffer<u8>.new(:first_wins)
+  steps_of(() => {
+    _ = (buffer.add(4 * size, "z", "north"), buffer.give_up(0, 3 * size))
+    _ = (buffer.add(size, "a", "north"), buffer.holes(), buffer.lost_ranges())
+    _ = (buffer.hand_over(), buffer.hand_over(patience: 1))
+  })
+}
+
+test "the size of a lost range takes no time" {
+  expect steps_of_losing(1 << 60) == steps_of_losing(10)
+}
+
 // The runner only counts the bytes of a text that's long.
 const label_size = 100_000
 

@@ -86,3 +86,29 @@ test "memory doesn't grow with the sequence, its sources or its conflicts" {
     expect buffer.front == 20_000
   })
 }
+
+test "a lost range takes at most 100 bytes, whatever its size" {
+  size = each(1, 1 << 40)
+  stride = each(1, 19_999, 7919)  // Forward, backward and scattered.
+  limited_to(20_000 * 100, () => {
+    var buffer = Buffer<u8>.new(:first_wins)
+    _ = buffer.declare_length(Int.max_value())
+    for number in 0..20_000 {
+      start = 2 * size * (number * stride % 20_000)
+      expect buffer.give_up(start, start + size).size == 1
+    }
+  })
+}
+
+test "memory doesn't grow with the lost ranges that were passed" {
+  limited_to(16 * kib, () => {
+    var buffer = Buffer<u8>.new(:first_wins)
+    for _ in 0..5000 {
+      _ = buffer.add(buffer.front + 4, "a", "north")
+      _ = buffer.give_up(buffer.front + 1, buffer.front + 3)
+      _ = buffer.hand_over(patience: 1)
+    }
+
+    expect buffer.lost_passed == 20_000
+  })
+}
