@@ -96,6 +96,9 @@ pub fn SpanSet.erase(edit self, span: Span) {
 }
 
 fn SpanSet.first_ending_after(self, position: Int) -> Span? {
+  // Most buffers never lose anything, and shouldn't pay for a search.
+  if @by_end.is_empty() { return none }
+
   var later = @by_end.iter().greater_than(position)
   (try later.next()).value
 }
