@@ -1,7 +1,7 @@
 // A set of positions, stored as its longest spans. So its time and memory go by the number of
 // spans, and not by their sizes.
 
-import sorted { Entry, Iter, SortedMap }
+import sorted { Entry, SortedMap }
 import ./spans { Span, are_apart, covers }
 
 pub type SpanSet {
@@ -22,7 +22,14 @@ pub fn SpanSet.list(self) -> List<Span> {
   claim every position: Int { covers(result, position) == @has(position) }
 
   var list = List<Span>()
-  for entry in @by_end.iter() { list.push(entry.value) }
+  spec entries = @by_end.entries()
+  for entry in @by_end.iter() {
+    invariant list.size <= entries.size and identical(_rest.entries(), entries[list.size..])
+    invariant every index in 0..list.size { list[index] == entries[index].value }
+
+    list.push(entry.value)
+  }
+
   list
 }
 
@@ -45,19 +52,47 @@ pub fn SpanSet.subtract_from(self, take spans: List<Span>) -> List<Span> {
   if @by_end.is_empty() { return spans }
 
   var parts = List<Span>()
-  for span in spans {
-    var reached = span.start
-    while reached < span.end
-        and @first_ending_after(reached) is some(next)
-        and next.start < span.end {
-      if reached < next.start { parts.push(Span { start: reached, end: next.start }) }
-      reached = next.end
+  for done, span in spans {
+    invariant are_apart(parts)
+    invariant every part in parts { done > 0 and part.end <= spans[done - 1].end }
+    invariant every position: Int {
+      covers(parts, position) == (covers(spans[..done], position) and not @has(position))
     }
 
-    if reached < span.end { parts.push(Span { start: reached, end: span.end }) }
+    @add_gaps(span, edit parts)
   }
 
   parts
+}
+
+// Adds the parts of a span that aren't in the set to a list.
+fn SpanSet.add_gaps(self, span: Span, edit gaps: List<Span>) {
+  proved require are_apart(gaps) and every gap in gaps { gap.end < span.start }
+  claim are_apart(gaps) and every gap in gaps { gap.end <= span.end }
+  claim every position: Int {
+    covers(gaps, position)
+      == (covers(old gaps, position) or (span.has(position) and not @has(position)))
+  }
+
+  var reached = span.start
+  while reached < span.end
+      and @first_ending_after(reached) is some(next)
+      and next.start < span.end {
+    invariant reached >= span.start and are_apart(gaps)
+    invariant every gap in gaps { gap.end < reached and gap.end <= span.end }
+    invariant every position: Int {
+      covers(gaps, position)
+        == (covers(old gaps, position)
+          or (span.has(position) and position < reached and not @has(position)))
+    }
+
+    decreases span.end - reached
+
+    if reached < next.start { gaps.push(Span { start: reached, end: next.start }) }
+    reached = next.end
+  }
+
+  if reached < span.end { gaps.push(Span { start: reached, end: span.end }) }
 }
 
 // Adds the positions in a span, and joins it to any spans that it touches.
@@ -69,6 +104,11 @@ pub fn SpanSet.add(edit self, span: Span) {
 
   var joined = span
   while @first_ending_after(joined.start - 1) is some(next) and next.start <= joined.end {
+    invariant joined.start < joined.end
+    invariant every position: Int {
+      (joined.has(position) or @has(position)) == (span.has(position) or (old self).has(position))
+    }
+
     decreases @by_end.size
 
     @remove(next)
@@ -88,6 +128,14 @@ pub fn SpanSet.erase(edit self, span: Span) {
   while reached < span.end
       and @first_ending_after(reached) is some(next)
       and next.start < span.end {
+    invariant reached >= span.start
+    invariant every position: Int {
+      @has(position)
+        == ((old self).has(position) and not (span.has(position) and position < reached))
+    }
+
+    decreases span.end - reached
+
     @remove(next)
     if next.start < reached { @insert(Span { start: next.start, end: reached }) }
     if next.end > span.end { @insert(Span { start: span.end, end: next.end }) }
@@ -96,6 +144,18 @@ pub fn SpanSet.erase(edit self, span: Span) {
 }
 
 fn SpanSet.first_ending_after(self, position: Int) -> Span? {
+  claim if result is some(span) {
+    position < span.end
+      and span.start < span.end
+      and @by_end.value_of(span.end) == span
+      and not @has(span.start - 1)
+      and not @has(span.end)
+      and (every other in span.start..span.end { @has(other) })
+      and every other in position..span.start { not @has(other) }
+  } else {
+    every other: Int { other < position or not @has(other) }
+  }
+
   // Most buffers never lose anything, and shouldn't pay for a search.
   if @by_end.is_empty() { return none }
 
@@ -103,9 +163,34 @@ fn SpanSet.first_ending_after(self, position: Int) -> Span? {
   (try later.next()).value
 }
 
-fn SpanSet.insert(edit self, span: Span) { _ = @by_end.put(span.end, span) }
+fn SpanSet.insert(edit self, span: Span) {
+  proved require span.start < span.end
+  proved require every position in span.start - 1..=span.end { not @has(position) }
+  claim every position: Int {
+    @has(position) == (span.has(position) or (old self).has(position))
+  }
 
-fn SpanSet.remove(edit self, span: Span) { _ = @by_end.remove(span.end) }
+  spec entries = @by_end.entries()
+  prove every entry in entries { entry.key < span.start or span.end < entry.value.start } by {
+    prove entry.key < span.start
+      or span.end < entry.value.start
+      or not @has(max(span.start - 1, entry.value.start))
+  }
+
+  _ = @by_end.put(span.end, span)
+  prove are_sound(@by_end.entries())
+}
+
+fn SpanSet.remove(edit self, span: Span) {
+  proved require @by_end.value_of(span.end) == span
+  claim @by_end.size == old @by_end.size - 1
+  claim every position: Int {
+    @has(position) == ((old self).has(position) and not span.has(position))
+  }
+
+  _ = @by_end.remove(span.end)
+  prove are_sound(@by_end.entries())
+}
 
 // The claims above are written in terms of these definitions, which are never compiled.
 
