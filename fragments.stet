@@ -123,7 +123,7 @@ pub type Buffer<Item: Comparable + Copy + Owned> {
 pub fn Buffer.new(policy: Policy, capacity: Capacity? = none) -> Buffer<Item> {
   claim result.policy == policy and result.capacity == capacity
   claim result.front == 0 and result.end == 0 and result.length() is none
-  claim result.lost_passed == 0
+  claim result.lost_passed == 0 and every position: Int { not result.is_lost(position) }
 
   Buffer {
     policy,

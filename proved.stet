@@ -21,6 +21,7 @@ pub fn honest_sources_rebuild_the_original(
   for call in calls {
     invariant buffer.front <= buffer.end <= original.size and rebuilt == original[..buffer.front]
     invariant (buffer.length() else original.size) == original.size
+    invariant every position: Int { not buffer.is_lost(position) }
     invariant every position in 0..original.size {
       (buffer.at(position)?.item else original[position]) == original[position]
     }
