@@ -1,7 +1,7 @@
 // Claims about several calls, worded from the side of someone who is waiting for their data. They
 // don't mention how the buffer decides anything. Users of the package can't import this file.
 import ./comparison { differ }
-import ./fragments { Buffer, Capacity, Comparable, Policy, Prefix, Span }
+import ./fragments { Buffer, Capacity, Comparable, Patience, Policy, Prefix, Span }
 import ./spans { source_in }
 
 pub type Call = send(Span, Text) | declare_length | hand_over
@@ -49,6 +49,87 @@ pub fn the_front_always_has_room(edit buffer: Buffer<u8>, item: u8) -> Bool {
   not buffer.hand_over().items.is_empty()
 }
 
+pub type LossyCall = send(Span, Text) | declare_length | give_up(Int, Int) | hand_over(Patience?)
+
+// Whatever I give up, and however impatient I am, writing a blank for each lost position keeps my
+// copy in step with the original. I'm told how many blanks there are, too.
+pub fn losses_never_shift_the_recording(
+  original: [u8],
+  policy: Policy,
+  capacity: Capacity?,
+  calls: [LossyCall],
+) -> (Buffer<u8>, List<u8?>) {
+  claim succeeds and is_in_step(result.1, original) and result.1.size == result.0.front
+  claim succeeds and result.1.count(item => item is none) == result.0.lost_passed
+  claim if succeeds and result.0.is_finished() { result.1.size == original.size }
+
+  var buffer = Buffer<u8>.new(policy, capacity), written = List<u8?>()
+  for call in calls {
+    invariant buffer.end <= original.size and written.size == buffer.front
+    invariant is_in_step(written, original)
+    invariant written.count(item => item is none) == buffer.lost_passed
+    invariant (buffer.length() else original.size) == original.size
+    invariant every position in 0..original.size {
+      (buffer.at(position)?.item else original[position]) == original[position]
+    }
+
+    match call {
+      :send(span, source) => if original.slice(span.start, span.end) is some(items) {
+        _ = buffer.add(span.start, items, source)
+      }
+      :declare_length => _ = buffer.declare_length(original.size)
+      :give_up(start, end) => _ = buffer.give_up(start, end)
+      :hand_over(patience) => {
+        prefix = buffer.hand_over(patience)
+        if prefix.lost is some(lost) { written.grow_by(lost.size(), none) }
+        written.append(prefix.items.map(item => some(item)))
+      }
+    }
+  }
+
+  (buffer, written)
+}
+
+spec fn is_in_step(written: [u8?], original: [u8]) -> Bool {
+  written.size <= original.size
+    and every position, item in written { (item else original[position]) == original[position] }
+}
+
+// An item that's held is still held, or is handed over, whatever I give up and however impatient I
+// am.
+pub fn losing_discards_no_item(
+  edit buffer: Buffer<u8>,
+  start: Int,
+  end: Int,
+  patience: Patience?,
+  position: Int,
+) -> Bool {
+  claim result
+
+  item = buffer.get(position) else return true
+  _ = buffer.give_up(start, end)
+  prefix = buffer.hand_over(patience)
+  buffer.get(position) == item
+    or (position >= prefix.offset and prefix.items.get(position - prefix.offset) == item)
+}
+
+// Once I've given up on everything, no hole blocks me: handing over until nothing comes gets to the
+// end.
+pub fn giving_up_gets_to_the_end(edit buffer: Buffer<u8>) {
+  claim terminates
+  claim buffer.front == old buffer.end
+
+  _ = buffer.give_up(0, Int.max_value())
+  loop {
+    invariant buffer.end == old buffer.end
+    invariant every position: Int { not buffer.is_in_hole(position) }
+    decreases buffer.end - buffer.front
+
+    prefix = buffer.hand_over()
+    if prefix.lost is none and prefix.items.is_empty() { break }
+  }
+}
+
 // An item that can hold a NaN beside a real number.
 pub data Point { x: F64, y: F64 }
 
@@ -76,11 +157,16 @@ spec fn values_differ(a: F64, b: F64) -> Bool { a < b or b < a or a.is_nan() != 
 
 pub data Fragment { offset: Int, items: List<Point>, source: Text }
 
-pub type Event = arrive(Fragment) | declare_length(Int) | hand_over
+pub type Event = arrive(Fragment) | declare_length(Int) | give_up(Int, Int) | hand_over(Patience?)
 
 // Whatever has happened, each item that I'm handed was sent for that very position, by the source
 // that's credited with it.
-pub fn nothing_is_made_up(policy: Policy, capacity: Capacity?, events: [Event]) -> Prefix<Point> {
+pub fn nothing_is_made_up(
+  policy: Policy,
+  capacity: Capacity?,
+  events: [Event],
+  last_patience: Patience?,
+) -> Prefix<Point> {
   claim every position in result.offset..result.offset + result.items.size {
     source_in(result.stretches, position) is some(source)
       and was_sent(events, position, result.items[position - result.offset], source)
@@ -97,11 +183,41 @@ pub fn nothing_is_made_up(policy: Policy, capacity: Capacity?, events: [Event]) 
         _ = buffer.add(fragment.offset, fragment.items, fragment.source) catch _ {}
       }
       :declare_length(length) => _ = buffer.declare_length(length) catch _ {}
-      :hand_over => _ = buffer.hand_over()
+      :give_up(start, end) => _ = buffer.give_up(start, end)
+      :hand_over(patience) => _ = buffer.hand_over(patience)
     }
   }
 
-  buffer.hand_over()
+  buffer.hand_over(last_patience)
+}
+
+// Whatever has happened, a hand-over with no patience only passes positions that I gave up.
+pub fn only_what_i_gave_up_is_lost(policy: Policy, capacity: Capacity?, events: [Event]) -> Span? {
+  claim if result is some(lost) {
+    every position in lost.start..lost.end { was_given_up(events, position) }
+  }
+
+  var buffer = Buffer<Point>.new(policy, capacity)
+  for event in events {
+    invariant every position: Int {
+      if buffer.is_lost(position) { was_given_up(events, position) }
+    }
+
+    match event {
+      :arrive(fragment) => {
+        _ = buffer.add(fragment.offset, fragment.items, fragment.source) catch _ {}
+      }
+      :declare_length(length) => _ = buffer.declare_length(length) catch _ {}
+      :give_up(start, end) => _ = buffer.give_up(start, end)
+      :hand_over(patience) => _ = buffer.hand_over(patience)
+    }
+  }
+
+  buffer.hand_over().lost
+}
+
+spec fn was_given_up(events: [Event], position: Int) -> Bool {
+  any event in events { event is :give_up(start, end) and start <= position < end }
 }
 
 spec fn was_sent(events: [Event], position: Int, item: Point, source: Str) -> Bool {
@@ -162,6 +278,6 @@ fn use_every_call<Item: Comparable + Copy + Owned>(items: [Item]) {
   _ = buffer.declare_length(items.size)
   _ = (buffer.get(0), buffer.source_at(0), buffer.held_count(), buffer.holes(), buffer.stretches())
   _ = (buffer.give_up(0, items.size), buffer.lost_ranges())
-  _ = buffer.hand_over()
+  _ = (buffer.hand_over(), buffer.hand_over(patience: 1))
   _ = (buffer.length(), buffer.is_finished())
 }
