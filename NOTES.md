@@ -2,7 +2,7 @@
 
 ## Open questions
 - **Should rule 3 name a second exception?** You called the record with private fields its one exception. But an item that is, or holds, a stored function with a NaN among its arguments also conflicts with its own copy, for the same reason: the buffer can't see inside it. That's as it was, and README.md says so.
-- **May `Prefix` have a new field?** Programs that never give up are to work unchanged, and a hand-over is to report what it passed. Today it does that in `Prefix.lost`, whose default is none. So code that reads, builds or compares a `Prefix` works as before. But a pattern that lists every field, with no `..`, won't compile until it's given one, and a printed `Prefix` shows the field.
+- **May `Prefix` have a new field?** Programs that never give up are to work unchanged, and a hand-over is to report what it passed. Today it does that in `Prefix.lost`, whose default is none. So code that reads, builds or compares a `Prefix` works as before. But a pattern that lists every field, with no `..`, won't compile until it's given one, and a printed `Prefix` shows the field. A caller's own proof that relies on where a hand-over starts may also have to say that nothing is lost, as one in proved.stet did.
 
 ## Rules that must always hold
 1. Each item that I'm handed is the one that my policy chose for that position, and is credited to the source that supplied it.

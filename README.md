@@ -1,5 +1,5 @@
 # fragments
-Rebuilds one long sequence from fragments that arrive at arbitrary offsets, such as the pieces of a resumed download or a recovered recording. Fragments may repeat, overlap and disagree. The buffer settles overlaps by a policy, reports conflicts, lists the holes, and hands over the complete prefix along with who supplied each stretch of it.
+Rebuilds one long sequence from fragments that arrive at arbitrary offsets, such as the pieces of a resumed download or a recovered recording. Fragments may repeat, overlap and disagree. The buffer settles overlaps by a policy, reports conflicts, lists the holes, and hands over the complete prefix along with who supplied each stretch of it. You can give up on a hole that will never be filled, and be told exactly what was lost.
 
 Add it to a program with `stet add PATH/TO/THIS/FOLDER local/fragments`.
 
@@ -29,13 +29,16 @@ demo/main.stet also handles a rejected fragment and a full buffer, and fetches t
 |-|-|
 | `Buffer<Item>.new(policy, capacity)` | Makes an empty buffer. The capacity is the most items that it keeps, and can be left out. |
 | `add(offset, items, source)` | Stores a fragment, and returns a `Report`. It fails with `:conflicts(stretches)` under `:reject`, and with `:out_of_range` if the offset is negative or the end doesn't fit in an Int. |
-| `declare_length(length)` | Sets the total length, cuts off what's held past it, and returns the stretches that it cut. It fails with `:already_declared` if another length was declared, or else with `:before_front` if the length is less than `front`. |
-| `hand_over()` | Removes the items from the front up to the first hole, and returns a `Prefix` with their `offset`, `items` and `stretches`. It's empty if nothing is ready. |
-| `holes()` | Lists the spans that are missing between `front` and `end`. |
+| `declare_length(length)` | Sets the total length, cuts off what's held past it, and returns the stretches that it cut. It discards lost positions past it too, without listing them. It fails with `:already_declared` if another length was declared, or else with `:before_front` if the length is less than `front`. |
+| `give_up(start, end)` | Makes the holes in a range lost, and returns the spans that this call made lost. It ignores any part before `front` or past `end`, does nothing for an empty or backward range, and never fails. |
+| `hand_over(patience)` | Passes any lost positions at the front, and then removes the items that follow, up to the next position that has none. It returns a `Prefix` with the `lost` span, or none, and the items' `offset`, `items` and `stretches`. The offset is where they start, even if there are none. The patience can be left out. |
+| `holes()` | Lists the spans between `front` and `end` that are missing, and aren't lost. |
+| `lost_ranges()` | Lists the lost spans that the front hasn't passed. |
+| `lost_passed` | How many lost positions the front has passed in all. |
 | `stretches()` | Lists the spans that are held, each with its source. |
 | `get(position)`, `source_at(position)` | Return a held item or its source, or else none. |
-| `front`, `end` | How far the sequence has been handed over, and how far it's known to reach: the declared length, or else the end of the farthest fragment. |
-| `length()`, `held_count()`, `is_finished()` | The declared length, the number of items held, and whether the whole length has been handed over. |
+| `front`, `end` | How far the sequence has been handed over, as items or as lost, and how far it's known to reach: the declared length, or else the end of the farthest fragment. |
+| `length()`, `held_count()`, `is_finished()` | The declared length, the number of items held, and whether the whole length has been handed over, with or without losses. |
 
 A `Span` runs from `start` up to, but not including, `end`, and a `Stretch` is a `span` with a `source`.
 
@@ -49,10 +52,61 @@ A `Span` runs from `start` up to, but not including, `end`, and a `Stretch` is a
 |-|-|
 | `conflicts` | Where the fragment differed from held items, and who had supplied those. |
 | `dropped` | What there was no room for. That's whatever lay farthest from the front, even if it's part of this fragment, and it's a hole again. |
-| `late` | How many of the fragment's items were trimmed because their positions had been handed over. |
+| `late` | How many of the fragment's items were trimmed because their positions had been handed over, as items or as lost. |
 | `past_end` | How many were trimmed because they lie past the declared length. |
 
 **The buffer can only compare a fragment with what it still holds.** It forgets what it hands over or drops. To check every source against the others, or to let the last really win, give it no capacity and call `hand_over` once, at the end.
+
+## Giving up
+Each position between `front` and `end` is held, lost or in a hole. A hole blocks all that follows it, and a lost range doesn't. There are two ways to lose a position, and neither discards a held item.
+- **`give_up`** loses the holes in a range that you choose.
+- **A patience** is a number of items, at least 1. If the front has no item, and at least that many are held, `hand_over` passes everything up to the first held item as one lost range. Otherwise it changes nothing, so a patience that's above the capacity never runs out.
+
+A hand-over passes one lost range at most, so **repeat it until it gives neither a lost range nor items.** It invents no items, so what stands in for them is up to you. This is demo/recording.stet:
+
+```stet
+import local/fragments { Buffer, Patience }
+
+// The samples are unsigned bytes, so silence is 128.
+const silence: [u8; 4096] = [128; 4096]
+
+fn write_what_is_ready(edit buffer: Buffer<u8>, patience: Patience?) {
+  loop {
+    prefix = buffer.hand_over(patience)
+    if prefix.lost is none and prefix.items.is_empty() { return }
+
+    // A lost range can be far larger than memory, so its silence is written in blocks.
+    var left = prefix.lost?.size() else 0
+    while left > 0 {
+      size = min(left, silence.size)
+      Stdout.write(silence[..size])
+      left -= size
+    }
+
+    Stdout.write(prefix.items)
+  }
+}
+
+fn main() {
+  var buffer = Buffer<u8>.new(:first_wins, capacity: 1_000_000)
+  _ = buffer.declare_length(10)
+
+  // While it's live, stop waiting for a packet once 4 later samples have come.
+  for (offset, packet) in [(0, "ab"), (4, "ef"), (6, "gh")] {
+    _ = buffer.add(offset, packet, "radio")
+    write_what_is_ready(edit buffer, patience: 4)
+  }
+
+  // Nothing more will come, so give up on the rest.
+  _ = buffer.give_up(0, buffer.end)
+  write_what_is_ready(edit buffer, patience: none)
+  Log.line("{buffer.lost_passed} of {buffer.front} samples were lost")  // 4 of 10
+}
+```
+
+Real data still counts. Until the front has passed it, a lost position takes an item as a hole does, with no conflict, and stops being lost. If that item is dropped, even by the same call, the position is a hole again. Once the front has passed it, an item for it is late.
+
+If offsets can be damaged, declare the length first. Otherwise one stray fragment at a huge offset moves `end` there, and you may be handed a lost range that reaches all the way to it.
 
 ## When items differ
 Items that are `==` agree, so 0.0 agrees with -0.0. A NaN agrees with any other NaN, and with no number. That goes for F32 and F64, while F16 and BF16 are compared by their bits. Items that hold NaNs are compared part by part, through records, tuples, variants, lists, arrays, deques, maps and sorted maps, so (NaN, 0.25) agrees with itself and conflicts with (NaN, 0.75).
@@ -68,27 +122,34 @@ Memory goes by the items that are held, and not by their offsets. Each stored pi
 
 `add` takes time for its own items, a search, any pieces that it overlaps or drops, and the ranges that it reports. If items of a recursive type hold a NaN deep inside, comparing them takes time for the square of that depth. `holes` and `stretches` visit every held piece. test/large.stet prints timings. On one machine, 1 GB in 1,000-byte fragments took 0.2 s in order, and 1.2 s out of order through a 4 MiB buffer that kept dropping.
 
+A lost range takes the same time and memory whatever its size. That's up to 100 bytes, which the capacity doesn't count. `give_up` takes time for a search, and for the pieces, lost ranges and holes inside its range, even if it has been given that range before. `holes` and `lost_ranges` visit every lost range. The other calls only pay for a search, and for the lost ranges that they fill, pass or discard.
+
 ## What's proved
 These hold for any calls, on buffers of bytes, F32s, F64s, texts and `data` records of two F64s.
 - After a fragment is accepted, each position has the item that the policy chose, from the source that supplied it, unless that was dropped.
-- `hand_over` returns exactly the held items from the front up to the first hole, with their sources. No other call moves the front, it never moves back, and nothing is held behind it, so no position is handed over twice.
+- `hand_over` reports as lost exactly the positions from the front up to its offset, none of which had an item, and adds their number to `lost_passed`. It returns exactly the held items from there up to the next position that has none, with their sources. No other call moves the front, it never moves back, and nothing is held or still lost behind it, so each position is handed over once and in order.
+- If at least as many items are held as its patience, `hand_over` passes everything before the first of them. Otherwise it passes exactly the lost positions at the front.
+- `give_up` makes lost exactly the positions of its range that were in holes, returns those, and changes nothing else. No other call adds to the lost ranges.
+- A position stops being lost exactly when an accepted fragment covers it, a length cuts it off or the front passes it.
 - Conflicts are reported exactly where a fragment differs from a held item. Two floats differ if one is less than the other or just one is a NaN, and two records differ if either field does.
 - A fragment is rejected only for the two reasons above, and always for those. A rejected fragment or a refused length changes nothing.
 - A length is refused with `:already_declared` exactly when another was declared, and otherwise with `:before_front` exactly when it's less than the front. Each error holds the right number.
-- The holes are exactly the positions between the front and the end that have no item. Dropping doesn't move the end, so what's dropped is among them.
+- Each position between the front and the end is exactly one of held, lost or in a hole. `lost_ranges` lists exactly those that are lost, and `holes` those in holes. Those lists and `give_up`'s are ascending, with neighbors joined. What's dropped is among the holes, even if it had been lost.
 - Between calls, the buffer never holds more than its capacity. It drops only enough to get down to that, keeps nothing farther than what it dropped, and reports exactly what it dropped.
 - No stored piece has more than 4,096 items.
-- No index is out of range, no number overflows, and neither `panic` in pieces.stet can be reached. `add`, `declare_length`, `hand_over`, `holes` and `stretches` always end.
+- No index is out of range, no number overflows, and neither `panic` in pieces.stet can be reached. `add`, `declare_length`, `give_up`, `hand_over`, `holes`, `lost_ranges` and `stretches` always end.
 
-Two more are proved for bytes, in proved.stet. If all fragments come from one original, then in any order, and under any policy and capacity, none is rejected or conflicts, and what's handed over is that original or the start of it. And however full the buffer is, sending the missing item at the front gets something handed over.
+Five more are proved for bytes, in proved.stet. If all fragments come from one original, and nothing is lost, then in any order, and under any policy and capacity, none is rejected or conflicts, and what's handed over is that original or the start of it. And however full the buffer is, sending the missing item at the front gets something handed over.
 
-Two are proved there for records of two floats, whatever the sources say. Each item that's handed over was sent for that position, by the source that's credited with it. And under `:reject`, with no capacity, no declared length and nothing handed over, if no fragment is rejected then the buffer agrees with every number in every one of them.
+The other three are about losses. If all fragments come from one original, then whatever is lost, writing a blank for each lost position leaves every item in its place, and `lost_passed` is the number of blanks. An item that's held before a `give_up` and a hand-over, with any patience, is still held or was handed over. And once everything has been given up, handing over until nothing comes brings the front to the end.
+
+Three are proved there for records of two floats, whatever the sources say. Each item that's handed over was sent for that position, by the source that's credited with it. A hand-over with no patience only passes positions that were given up. And under `:reject`, with no capacity, no declared length and nothing handed over, if no fragment is rejected then the buffer agrees with every number in every one of them.
 
 ## What's only tested
 - **Other item types** run the same code, but have no proofs of their own. That includes finding a NaN inside a tuple, a variant, a collection or a record that lends its fields, which tests/items.tests tries.
-- **Time and memory.** Only the limit on a piece's size is proved. tests/cost.tests counts steps, to check that a small call stays cheap in a large buffer, that a large one grows in proportion, and that a long label isn't paid for by the item. tests/memory.tests runs buffers under memory limits. The figures above that are given as measurements were taken once, and nothing checks them.
+- **Time and memory.** Only the limit on a piece's size is proved. tests/cost.tests counts steps, to check that a small call stays cheap in a large buffer, even among many lost ranges, that a large one grows in proportion, that a lost range's size costs nothing, and that a long label isn't paid for by the item. tests/memory.tests runs buffers under memory limits. The figures above that are given as measurements were taken once, and nothing checks them.
 - **The wording of messages,** and a span's `size` and `has`.
 
 tests/model.tests also compares the calls with a plain version that has a slot for each position.
 
-The proofs don't cover running out of memory, and wouldn't refuse a new call of `panic`. The sorted map that holds the pieces also panics at 2^48 of them.
+The proofs don't cover running out of memory, and wouldn't refuse a new call of `panic`. The sorted maps that hold the pieces and the lost ranges also panic at 2^48 entries.
