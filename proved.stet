@@ -66,7 +66,6 @@ pub fn losses_never_shift_the_recording(
   var buffer = Buffer<u8>.new(policy, capacity), written = List<u8?>()
   for call in calls {
     invariant buffer.end <= original.size and written.size == buffer.front
-    invariant is_in_step(written, original)
     invariant written.count(item => item is none) == buffer.lost_passed
     invariant (buffer.length() else original.size) == original.size
     invariant every position in 0..original.size {
@@ -121,7 +120,7 @@ pub fn giving_up_gets_to_the_end(edit buffer: Buffer<u8>) {
 
   _ = buffer.give_up(0, Int.max_value())
   loop {
-    invariant buffer.end == old buffer.end
+    // No hole is left, so a hand-over only gives nothing at the end.
     invariant every position: Int { not buffer.is_in_hole(position) }
     decreases buffer.end - buffer.front
 

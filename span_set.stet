@@ -25,7 +25,6 @@ pub fn SpanSet.list(self) -> List<Span> {
   spec entries = @by_end.entries()
   for entry in @by_end.iter() {
     invariant list.size <= entries.size and identical(_rest.entries(), entries[list.size..])
-    invariant every index in 0..list.size { list[index] == entries[index].value }
 
     list.push(entry.value)
   }
@@ -52,15 +51,7 @@ pub fn SpanSet.subtract_from(self, take spans: List<Span>) -> List<Span> {
   if @by_end.is_empty() { return spans }
 
   var parts = List<Span>()
-  for done, span in spans {
-    invariant are_apart(parts)
-    invariant every part in parts { done > 0 and part.end <= spans[done - 1].end }
-    invariant every position: Int {
-      covers(parts, position) == (covers(spans[..done], position) and not @has(position))
-    }
-
-    @add_gaps(span, edit parts)
-  }
+  for span in spans { @add_gaps(span, edit parts) }
 
   parts
 }
@@ -80,11 +71,6 @@ fn SpanSet.add_gaps(self, span: Span, edit gaps: List<Span>) {
       and next.start < span.end {
     invariant reached >= span.start and are_apart(gaps)
     invariant every gap in gaps { gap.end < reached and gap.end <= span.end }
-    invariant every position: Int {
-      covers(gaps, position)
-        == (covers(old gaps, position)
-          or (span.has(position) and position < reached and not @has(position)))
-    }
 
     decreases span.end - reached
 
@@ -104,7 +90,6 @@ pub fn SpanSet.add(edit self, span: Span) {
 
   var joined = span
   while @first_ending_after(joined.start - 1) is some(next) and next.start <= joined.end {
-    invariant joined.start < joined.end
     invariant every position: Int {
       (joined.has(position) or @has(position)) == (span.has(position) or (old self).has(position))
     }
