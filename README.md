@@ -122,7 +122,7 @@ Memory goes by the items that are held, and not by their offsets. Each stored pi
 
 `add` takes time for its own items, a search, any pieces that it overlaps or drops, and the ranges that it reports. If items of a recursive type hold a NaN deep inside, comparing them takes time for the square of that depth. `holes` and `stretches` visit every held piece. test/large.stet prints timings. On one machine, 1 GB in 1,000-byte fragments took 0.2 s in order, and 1.2 s out of order through a 4 MiB buffer that kept dropping.
 
-A lost range takes the same time and memory whatever its size. That's up to 100 bytes, which the capacity doesn't count. `give_up` takes time for a search, and for the pieces, lost ranges and holes inside its range, even if it has been given that range before. `holes` and `lost_ranges` visit every lost range. The other calls only pay for a search, and for the lost ranges that they fill, pass or discard.
+A lost range takes the same time and memory whatever its size. That's up to 100 bytes, which the capacity doesn't count. Where many have been joined or filled, some of their room may not be given back. `give_up` takes time for a search, and for the pieces, lost ranges and holes inside its range, even if it has been given that range before. `holes` and `lost_ranges` visit every lost range. The other calls only pay for a search, and for the lost ranges that they fill, pass or discard.
 
 ## What's proved
 These hold for any calls, on buffers of bytes, F32s, F64s, texts and `data` records of two F64s.
