@@ -109,7 +109,7 @@ pub fn losing_discards_no_item(
   _ = buffer.give_up(start, end)
   prefix = buffer.hand_over(patience)
   buffer.get(position) == item
-    or (position >= prefix.offset and prefix.items.get(position - prefix.offset) == item)
+    or (0 <= prefix.offset <= position and prefix.items.get(position - prefix.offset) == item)
 }
 
 // Once I've given up on everything, no hole blocks me: handing over until nothing comes gets to the
