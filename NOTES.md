@@ -1,18 +1,19 @@
 # Notes
 
 ## Open questions
-- **Should rule 3 name a second exception?** You called the record with private fields its one exception. But an item that is, or holds, a stored function with a NaN among its arguments also conflicts with its own copy, for the same reason: the buffer can't see inside it. That's as it was, and README.md says so.
-- **May `Prefix` have a new field?** Programs that never give up are to work unchanged, and a hand-over is to report what it passed. Today it does that in `Prefix.lost`, whose default is none. So code that reads, builds or compares a `Prefix` works as before. But a pattern that lists every field, with no `..`, won't compile until it's given one, and a printed `Prefix` shows the field. A caller's own proof that relies on where a hand-over starts may also have to say that nothing is lost, as one in proved.stet did.
+- **Should `add` itself take the flag?** Today a second call does, `add_flagged(offset, items, source, is_last)`, which takes marked and unmarked fragments alike. A marked fragment can fail in two more ways. If `add` could too, then a program that matches on every reason for a rejection would stop compiling, even though it marks nothing.
 
 ## Rules that must always hold
 1. Each item that I'm handed is the one that my policy chose for that position, and is credited to the source that supplied it.
 2. I'm handed each position once and in order, either as an item or as lost, and that's never revised.
-3. A conflict is reported exactly where my fragment really differs from an item that the buffer holds. The one exception is a record with private fields that holds a NaN, which conflicts even with its own copy unless its module lends the fields.
+3. A conflict is reported exactly where my fragment really differs from an item that the buffer holds. There are two exceptions, which conflict even with their own copies. One is a record with private fields that holds a NaN, unless its module lends the fields. The other is a stored function with a NaN among its arguments.
 4. A rejected fragment changes nothing.
 5. The holes are exactly what's still missing and isn't lost, including whatever was dropped.
 6. Between calls, the buffer never keeps more than its capacity. It drops only what it has to, and the farthest from the front first.
 7. A position is lost only if I gave it up, or my patience ran out, while it had no item. Neither ever discards a held item.
 8. Each position between the front and the end is exactly one of held, lost or in a hole.
+9. Once a marked fragment is accepted, the length is its end, and never changes.
+10. I'm told of exactly the held items that its length cut off.
 
 ## Other rules
 - Under `:last_wins`, the new source is credited with its whole fragment, even where it agrees with what was there. Under the other policies, the first source keeps the credit.
@@ -20,7 +21,7 @@
 - The declared length wins over items past it, whichever came first and under any policy. They aren't a conflict.
 - Items that are ready, but haven't been handed over, count against the capacity, and can be dropped like any others. Lost positions take none of it.
 - A capacity is at least 1, and so is a patience.
-- An empty fragment changes nothing, and says nothing about where the sequence ends.
+- An empty fragment that isn't marked changes nothing, and says nothing about where the sequence ends.
 - Declaring the same length again does nothing.
 - Lists of spans and stretches are in ascending order, and neighbors are joined unless their sources differ.
 - A rejection's message names the first three conflicts and counts the rest. The rejection itself holds them all.
@@ -30,3 +31,6 @@
 - Until the front has passed it, a lost position takes an item as a hole does, and stops being lost. If that item is dropped, even by the same call, the position is a hole again.
 - Declaring the length discards the lost positions past it, and doesn't list them.
 - Lost positions that were passed count toward the front, so an item for one is late, and a buffer can finish with losses.
+- A fragment that's marked as the last declares its end as the length. That's its offset plus its number of items as sent, even if it has none, or they're late or dropped. It may come at any time, and more than once.
+- A marked fragment is rejected first for being out of range, then for a length that I couldn't have declared, with the error that declaring gives, and then for conflicts.
+- A marked fragment's length cuts items off before the capacity is applied. So the room that they took is free for it, and they're never listed as dropped.
