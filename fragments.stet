@@ -40,6 +40,7 @@ pub data Report {
   dropped: List<Stretch> = [],  // What there was no room for, which may include its own items.
   late: Size = 0,  // How many of its items were trimmed, as their positions had been handed over.
   past_end: Size = 0,  // How many were trimmed, as they lie past the declared length.
+  cut_off: List<Stretch> = [],  // If it was marked as the last, the held items past its end.
 }
 
 // Why a fragment was rejected. The buffer is as it was.
@@ -253,10 +254,9 @@ pub fn Buffer.add(edit self, offset: Int, items: [Item], source: Str) -> Report 
     @end == if items.is_empty() { before.end } else { max(before.end, offset + items.size) }
   }
 
-  if offset < 0 or offset > Int.max_value() - items.size { fail :out_of_range }
-
+  end = end_of(offset, items.size)
   late = (@front - offset).clamp(0, items.size)
-  past_end = if @is_end_declared { (offset + items.size - @end).clamp(0, items.size) } else { 0 }
+  past_end = if @is_end_declared { (end - @end).clamp(0, items.size) } else { 0 }
   start = offset + late
   usable = items[late..items.size - past_end]
   span = Span { start, end: start + usable.size }
@@ -281,6 +281,40 @@ pub fn Buffer.add(edit self, offset: Int, items: [Item], source: Str) -> Report 
   if not usable.is_empty() { @end = max(@end, span.end) }
   dropped = if @capacity is some(capacity) { @pieces.keep_nearest(capacity) } else { [] }
   Report { conflicts, dropped, late, past_end }
+}
+
+// Adds a fragment that carries a flag to say whether it's the last. If it isn't, this is `add`. If
+// it is, its end is declared as the length too, and the report says which held items that cut off.
+// It's rejected for being out of range, or else for its length, or else for its conflicts.
+//
+// This is apart from `add` so that a caller who marks nothing has no LengthError to handle.
+pub fn Buffer.add_flagged(
+  edit self,
+  offset: Int,
+  items: [Item],
+  source: Str,
+  is_last: Bool,
+) -> Report fails Rejection | LengthError {
+  if not is_last { return @add(offset, items, source) }
+
+  // A length can't be taken back, so anything that would reject the fragment is found first.
+  length = end_of(offset, items.size)
+  @check_length(length)
+  if @policy == :reject {
+    conflicts = @pieces.differences(offset, items)
+    if not conflicts.is_empty() { fail Rejection.conflicts(conflicts) }
+  }
+
+  // What's cut off makes room, so that comes before anything is dropped.
+  cut_off = @declare_length(length)
+  Report { ..@add(offset, items, source), cut_off }
+}
+
+// Returns where a fragment ends, or fails if it's out of range.
+fn end_of(offset: Int, size: Size) -> Int fails Rejection {
+  if offset < 0 or offset > Int.max_value() - size { fail :out_of_range }
+
+  offset + size
 }
 
 // Declares the total length of the sequence. Any items that are held past it are cut off, and the
@@ -318,13 +352,18 @@ pub fn Buffer.declare_length(edit self, length: Int) -> List<Stretch> fails Leng
     }
   }
 
-  if @is_end_declared and length != @end { fail :already_declared(@end) }
-  if length < @front { fail :before_front(@front) }
+  @check_length(length)
 
   @end = length
   @is_end_declared = true
   @lost.erase(Span { start: length, end: Int.max_value() })
   @pieces.truncate(length)
+}
+
+// Fails if this length can't be declared.
+fn Buffer.check_length(self, length: Int) fails LengthError {
+  if @is_end_declared and length != @end { fail :already_declared(@end) }
+  if length < @front { fail :before_front(@front) }
 }
 
 // Gives up on the holes from start up to, but not including, end, and returns the ranges that this
