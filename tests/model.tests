@@ -1,6 +1,8 @@
 // Compares the package with a plain version that has a slot for each position. The plain version is
 // written from SPEC.md and NOTES.md, and calls none of the package's code.
-import fragments { Buffer, Capacity, LengthError, Patience, Policy, Prefix, Report, Span, Stretch }
+import fragments {
+  Buffer, Capacity, LengthError, Patience, Policy, Prefix, Rejection, Report, Span, Stretch,
+}
 import random
 
 data Slot { item: u8, source: Text }
@@ -79,6 +81,15 @@ fn Model.declare_length(edit self, length: Int) -> List<Stretch>? {
   @lost.retain(position => position < length)
   @length = length
   cut
+}
+
+// Returns none if the fragment is rejected, and then has changed nothing.
+fn Model.add_last(edit self, offset: Int, items: [u8], source: Str) -> Report? {
+  var trial = copy self
+  cut_off = try trial.declare_length(offset + items.size)
+  report = try trial.add(offset, items, source)
+  self = trial
+  Report { ..report, cut_off }
 }
 
 fn Model.give_up(edit self, start: Int, end: Int) -> List<Span> {
@@ -172,6 +183,28 @@ fn Pair.add(edit self, offset: Int, items: [u8], source: Str) {
   expect expected == report
 }
 
+fn Pair.add_flagged(edit self, offset: Int, items: [u8], source: Str, is_last: Bool) {
+  conflicts = @model.conflicts(offset, items)
+  length_error = if is_last { @model.length_error(offset + items.size) } else { none }
+  expected = if is_last {
+    @model.add_last(offset, items, source)
+  } else {
+    @model.add(offset, items, source)
+  }
+
+  report = @buffer.add_flagged(offset, items, source, is_last) catch failure {
+    expect expected is none
+    match failure {
+      LengthError(error) => expect length_error == error
+      Rejection(rejection) => expect length_error is none and rejection == :conflicts(conflicts)
+    }
+
+    return
+  }
+
+  expect expected == report
+}
+
 fn Pair.declare_length(edit self, length: Int) {
   expected = @model.declare_length(length)
   cut = @buffer.declare_length(length) catch error {
@@ -218,6 +251,7 @@ type Bound = Int where -2 <= it <= 30
 
 type Step =
   | add(Position, Bits, Source)
+  | add_flagged(Position, Bits, Source, Bool)
   | declare_length(Position)
   | give_up(Bound, Bound)
   | hand_over(SmallPatience?)
@@ -231,6 +265,9 @@ test "any calls give the plain version's answers" (
   for step in steps {
     match step {
       :add(offset, bits, source) => pair.add(offset, bits.map(bit => u8(bit)), source.name)
+      :add_flagged(offset, bits, source, is_last) => {
+        pair.add_flagged(offset, bits.map(bit => u8(bit)), source.name, is_last)
+      }
       :declare_length(length) => pair.declare_length(length)
       :give_up(start, end) => pair.give_up(start, end)
       :hand_over(patience) => pair.hand_over(patience)
@@ -298,4 +335,29 @@ test "so do long runs that keep giving up" {
   }
 
   pair.expect_same_items()
+}
+
+// Only the first marked fragment that's accepted can cut anything off, and a random run has one at
+// most. So this tries every short one on a buffer that has passed, held and lost some positions.
+test "so does every marked fragment in a busy buffer, sent twice" {
+  var busy = Pair.new(each(Policy.all), each(none, 4))
+  busy.add(0, "aa", "north")
+  busy.hand_over()
+  busy.add(3, "ab", "north")
+  busy.add(5, "a", "south")
+  busy.add(9, "b", "south")
+  busy.give_up(7, 9)
+  for offset in 0..=11 {
+    for size in 0..=6 {
+      for item in "ab".bytes {
+        var pair = copy busy
+        for _ in 0..2 {
+          pair.add_flagged(offset, List.filled(size, item), "west", is_last: true)
+          pair.expect_same_state()
+          pair.expect_same_items()
+          pair.hand_over()
+        }
+      }
+    }
+  }
 }
