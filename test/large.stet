@@ -140,6 +140,18 @@ fn riddled(ranges: Int) -> Int {
   transfer.received
 }
 
+// A marked fragment covers half of many scattered bytes, and cuts off the others.
+fn cut_short(pieces: Int) -> Int {
+  var transfer = Transfer.new(Buffer.new(:reject), pieces)
+  for number in 0..pieces { transfer.send(2 * number, 1, "stray") }
+  report = transfer.buffer.add_flagged(0, transfer.sequence[..pieces], "mirror", is_last: true)
+  if report.cut_off.size != pieces / 2 { panic("wrong items were cut off") }
+
+  transfer.receive()
+  if not transfer.buffer.is_finished() { panic("wrong length") }
+  transfer.received
+}
+
 fn time<E>(name: Str, expected: Int, run: fn() -> Int fails E) fails E {
   start = Clock.monotonic()
   if run() != expected { panic("the sequence wasn't all handed over") }
@@ -176,4 +188,5 @@ fn main() {
   )
   time("100 MB with patience, less one packet in a thousand", 99_900_000, () => live())
   time("1,000,000 lost ranges, shuffled", 4_000_000, () => riddled(1_000_000))
+  time("1,000,000 pieces, half cut off by a marked fragment", 1_000_000, () => cut_short(1_000_000))
 }

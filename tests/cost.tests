@@ -31,7 +31,15 @@ fn solid(policy: Policy, size: Capacity, source: Str = "north") -> Buffer<u8> {
 }
 
 // Calls that each touch just a few items.
-type SmallCall = repeat | disagree | fill_the_front | overflow | cut_the_end | look_up | hand_over
+type SmallCall =
+  | repeat
+  | disagree
+  | fill_the_front
+  | overflow
+  | cut_the_end
+  | mark_the_end
+  | look_up
+  | hand_over
 
 // The dearest small call takes about 15,000 steps, mostly to shift entries in one block of the map.
 // A pass over everything in either buffer below takes at least 500,000.
@@ -45,6 +53,7 @@ fn steps_of_small(take buffer: Buffer<u8>, call: SmallCall) -> Int {
     :fill_the_front => _ = buffer.add(0, "a", "south")
     :overflow => _ = buffer.add(buffer.end, "a", "south")
     :cut_the_end => _ = buffer.declare_length(buffer.end - 1)
+    :mark_the_end => _ = buffer.add_flagged(buffer.end - 3, "aa", "south", is_last: true)
     :look_up => _ = (buffer.get(middle), buffer.source_at(middle), buffer.held_count())
     :hand_over => _ = buffer.hand_over()
   })
@@ -67,7 +76,7 @@ test "handing over one piece doesn't visit the others" {
 }
 
 // Calls that touch every piece.
-type LargeCall = cover_and_hand_over | disagree | holes | stretches | cut_all
+type LargeCall = cover_and_hand_over | disagree | holes | stretches | cut_all | mark_the_middle
 
 fn steps_of_large(take buffer: Buffer<u8>, call: LargeCall, source: Str = "south") -> Int {
   same = "a".repeat(buffer.end)
@@ -78,6 +87,7 @@ fn steps_of_large(take buffer: Buffer<u8>, call: LargeCall, source: Str = "south
     :holes => _ = buffer.holes()
     :stretches => _ = buffer.stretches()
     :cut_all => _ = buffer.declare_length(0)
+    :mark_the_middle => _ = buffer.add_flagged(0, same[..same.size / 2], source, is_last: true)
   })
 }
 
