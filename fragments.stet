@@ -243,6 +243,7 @@ pub fn Buffer.add(edit self, offset: Int, items: [Item], source: Str) -> Report 
   }
 
   claim if succeeds { result.dropped.is_empty() or @capacity == @held_count() }
+  claim if succeeds { result.cut_off.is_empty() }
   claim if succeeds {
     result.late == max(0, min(offset + items.size, @front) - offset)
       and result.past_end
@@ -261,14 +262,7 @@ pub fn Buffer.add(edit self, offset: Int, items: [Item], source: Str) -> Report 
   usable = items[late..items.size - past_end]
   span = Span { start, end: start + usable.size }
   conflicts = @pieces.differences(start, usable)
-
-  // If the list has any conflicts, its first position is one where the fragment disagrees.
-  proof {
-    spans.first_stretch_comes_first(conflicts)
-    prove conflicts.is_empty()
-      or conflict(@at(conflicts[0].span.start), offset, items, conflicts[0].span.start) is not none
-    prove disagrees == not conflicts.is_empty()
-  }
+  proof @disagrees_if_any_conflict(offset, items, conflicts)
 
   match @policy {
     :first_wins => {}
@@ -295,6 +289,75 @@ pub fn Buffer.add_flagged(
   source: Str,
   is_last: Bool,
 ) -> Report fails Rejection | LengthError {
+  spec before = old self
+  spec end = offset + items.size
+  spec is_in_range = offset >= 0 and end <= Int.max_value()
+  spec is_other_length = is_last and (before.length() else end) != end
+  spec is_before_front = is_last and end < before.front
+  spec disagrees = any position in offset..end {
+    conflict(before.at(position), offset, items, position) is not none
+  }
+
+  claim terminates
+  claim succeeds
+    == (is_in_range
+      and not is_other_length
+      and not is_before_front
+      and not (before.policy == :reject and disagrees))
+  claim if fails { identical(self, before) }
+  claim (fails Rejection.out_of_range) == not is_in_range
+  claim (fails LengthError.already_declared(_)) == (is_in_range and is_other_length)
+  claim (fails LengthError.before_front(_))
+    == (is_in_range and not is_other_length and is_before_front)
+  claim if fails LengthError.already_declared(earlier) { before.length() == earlier }
+  claim if fails LengthError.before_front(front) { front == before.front }
+  claim if fails Rejection.conflicts(found) { before.has_conflicts(offset, items, found) }
+  claim if succeeds { before.has_conflicts(offset, items, result.conflicts) }
+
+  claim if succeeds and is_last { @length() == end }
+  claim if succeeds and not is_last {
+    @length() == before.length()
+      and (@is_end_declared
+        or @end == if items.is_empty() { before.end } else { max(before.end, end) })
+  }
+
+  claim if succeeds {
+    are_joined(result.cut_off) and every position: Int {
+      source_in(result.cut_off, position)
+        == if is_last and position >= end { before.at(position)?.source } else { none }
+    }
+  }
+
+  // The rest is what `add` claims, except that nothing is left past a marked fragment.
+  claim if succeeds {
+    are_joined(result.dropped) and every position: Int {
+      chosen = if is_last and position >= end {
+        none
+      } else {
+        before.choice(slot_of(offset, items, source, position), position)
+      }
+
+      if is_before(position, result.dropped) {
+        identical(@at(position), chosen) and source_in(result.dropped, position) is none
+      } else {
+        @at(position) is none and source_in(result.dropped, position) == chosen?.source
+      }
+    }
+  }
+
+  claim if succeeds {
+    every position: Int {
+      @is_lost(position)
+        == (before.is_lost(position) and (position < offset or (position >= end and not is_last)))
+    }
+  }
+
+  claim if succeeds { result.dropped.is_empty() or @capacity == @held_count() }
+  claim if succeeds {
+    result.late == max(0, min(end, @front) - offset)
+      and result.past_end == if @is_end_declared { max(0, end - max(offset, @end)) } else { 0 }
+  }
+
   if not is_last { return @add(offset, items, source) }
 
   // A length can't be taken back, so anything that would reject the fragment is found first.
@@ -302,6 +365,7 @@ pub fn Buffer.add_flagged(
   @check_length(length)
   if @policy == :reject {
     conflicts = @pieces.differences(offset, items)
+    proof @disagrees_if_any_conflict(offset, items, conflicts)
     if not conflicts.is_empty() { fail Rejection.conflicts(conflicts) }
   }
 
@@ -497,6 +561,18 @@ spec fn Buffer.has_conflicts(self, offset: Int, items: [Item], conflicts: [Stret
   are_joined(conflicts) and every position: Int {
     source_in(conflicts, position) == conflict(@at(position), offset, items, position)
   }
+}
+
+// If the list has any conflicts, its first position is one where the fragment disagrees.
+proof fn Buffer.disagrees_if_any_conflict(self, offset: Int, items: [Item], conflicts: [Stretch]) {
+  require @has_conflicts(offset, items, conflicts)
+  claim (not conflicts.is_empty()) == any position in offset..offset + items.size {
+    conflict(@at(position), offset, items, position) is not none
+  }
+
+  spans.first_stretch_comes_first(conflicts)
+  prove conflicts.is_empty()
+    or conflict(@at(conflicts[0].span.start), offset, items, conflicts[0].span.start) is not none
 }
 
 // The buffer holds each of the prefix's items, from the source that the prefix gives for it.

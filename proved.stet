@@ -274,6 +274,7 @@ pub fn use_with_records(items: [Point]) { use_every_call(items) }
 fn use_every_call<Item: Comparable + Copy + Owned>(items: [Item]) {
   var buffer = Buffer<Item>.new(:reject)
   _ = buffer.add(0, items, "source")
+  _ = buffer.add_flagged(0, items, "source", is_last: true)
   _ = buffer.declare_length(items.size)
   _ = (buffer.get(0), buffer.source_at(0), buffer.held_count(), buffer.holes(), buffer.stretches())
   _ = (buffer.give_up(0, items.size), buffer.lost_ranges())
