@@ -1,14 +1,16 @@
 // Claims about several calls, worded from the side of someone who is waiting for their data. They
 // don't mention how the buffer decides anything. Users of the package can't import this file.
 import ./comparison { differ }
-import ./fragments { Buffer, Capacity, Comparable, Patience, Policy, Prefix, Span }
+import ./fragments { Buffer, Capacity, Comparable, Patience, Policy, Prefix, Report, Span }
 import ./spans { source_in }
 
-pub type Call = send(Span, Text) | declare_length | hand_over
+// `send_flagged` marks its fragment as the last if it reaches the end of the original.
+pub type Call = send(Span, Text) | send_flagged(Span, Text) | declare_length | hand_over
 
 // If every source tells the truth, then whatever the order, the repeats, the policy and the
-// capacity, no fragment is rejected or said to conflict, and what's handed over is the start of the
-// original. Once the buffer says that it's finished, that's all of the original.
+// capacity, no fragment is rejected, is said to conflict or cuts anything off, and what's handed
+// over is the start of the original. Once the buffer says that it's finished, that's all of the
+// original.
 pub fn honest_sources_rebuild_the_original(
   original: [u8],
   policy: Policy,
@@ -32,6 +34,12 @@ pub fn honest_sources_rebuild_the_original(
         proof spans.first_stretch_comes_first(report.conflicts)
         if not report.conflicts.is_empty() { return false }
       }
+      :send_flagged(span, source) => if original.slice(span.start, span.end) is some(items) {
+        report = buffer.add_flagged(span.start, items, source, is_last: span.end == original.size)
+        proof spans.first_stretch_comes_first(report.conflicts)
+        proof spans.first_stretch_comes_first(report.cut_off)
+        if not report.conflicts.is_empty() or not report.cut_off.is_empty() { return false }
+      }
       :declare_length => _ = buffer.declare_length(original.size)
       :hand_over => rebuilt.append(buffer.hand_over().items)
     }
@@ -49,7 +57,12 @@ pub fn the_front_always_has_room(edit buffer: Buffer<u8>, item: u8) -> Bool {
   not buffer.hand_over().items.is_empty()
 }
 
-pub type LossyCall = send(Span, Text) | declare_length | give_up(Int, Int) | hand_over(Patience?)
+pub type LossyCall =
+  | send(Span, Text)
+  | send_flagged(Span, Text)
+  | declare_length
+  | give_up(Int, Int)
+  | hand_over(Patience?)
 
 // Whatever I give up, and however impatient I am, writing a blank for each lost position keeps my
 // copy in step with the original. I'm told how many blanks there are, too.
@@ -75,6 +88,9 @@ pub fn losses_never_shift_the_recording(
     match call {
       :send(span, source) => if original.slice(span.start, span.end) is some(items) {
         _ = buffer.add(span.start, items, source)
+      }
+      :send_flagged(span, source) => if original.slice(span.start, span.end) is some(items) {
+        _ = buffer.add_flagged(span.start, items, source, is_last: span.end == original.size)
       }
       :declare_length => _ = buffer.declare_length(original.size)
       :give_up(start, end) => _ = buffer.give_up(start, end)
@@ -156,7 +172,24 @@ spec fn values_differ(a: F64, b: F64) -> Bool { a < b or b < a or a.is_nan() != 
 
 pub data Fragment { offset: Int, items: List<Point>, source: Text }
 
-pub type Event = arrive(Fragment) | declare_length(Int) | give_up(Int, Int) | hand_over(Patience?)
+pub type Event =
+  | arrive(Fragment)
+  | arrive_flagged(Fragment, Bool)
+  | declare_length(Int)
+  | give_up(Int, Int)
+  | hand_over(Patience?)
+
+fn apply(edit buffer: Buffer<Point>, event: Event) {
+  match event {
+    :arrive(fragment) => _ = buffer.add(fragment.offset, fragment.items, fragment.source) catch _ {}
+    :arrive_flagged(fragment, is_last) => {
+      _ = buffer.add_flagged(fragment.offset, fragment.items, fragment.source, is_last) catch _ {}
+    }
+    :declare_length(length) => _ = buffer.declare_length(length) catch _ {}
+    :give_up(start, end) => _ = buffer.give_up(start, end)
+    :hand_over(patience) => _ = buffer.hand_over(patience)
+  }
+}
 
 // Whatever has happened, each item that I'm handed was sent for that very position, by the source
 // that's credited with it.
@@ -177,14 +210,7 @@ pub fn nothing_is_made_up(
       if buffer.at(position) is some(slot) { was_sent(events, position, slot.item, slot.source) }
     }
 
-    match event {
-      :arrive(fragment) => {
-        _ = buffer.add(fragment.offset, fragment.items, fragment.source) catch _ {}
-      }
-      :declare_length(length) => _ = buffer.declare_length(length) catch _ {}
-      :give_up(start, end) => _ = buffer.give_up(start, end)
-      :hand_over(patience) => _ = buffer.hand_over(patience)
-    }
+    apply(edit buffer, event)
   }
 
   buffer.hand_over(last_patience)
@@ -202,17 +228,40 @@ pub fn only_what_i_gave_up_is_lost(policy: Policy, capacity: Capacity?, events: 
       if buffer.is_lost(position) { was_given_up(events, position) }
     }
 
-    match event {
-      :arrive(fragment) => {
-        _ = buffer.add(fragment.offset, fragment.items, fragment.source) catch _ {}
-      }
-      :declare_length(length) => _ = buffer.declare_length(length) catch _ {}
-      :give_up(start, end) => _ = buffer.give_up(start, end)
-      :hand_over(patience) => _ = buffer.hand_over(patience)
-    }
+    apply(edit buffer, event)
   }
 
   buffer.hand_over().lost
+}
+
+// Once a marked fragment is accepted, nothing that happens later changes the length, or takes the
+// front past it.
+pub fn the_last_fragment_is_final(edit buffer: Buffer<Point>, last: Fragment, events: [Event]) {
+  spec end = last.offset + last.items.size
+
+  claim if succeeds { buffer.length() == end and buffer.front <= end }
+
+  _ = buffer.add_flagged(last.offset, last.items, last.source, is_last: true)
+  for event in events { apply(edit buffer, event) }
+}
+
+// A marked fragment makes no item vanish without my being told. Each position that had one either
+// still has one, or is listed under its source as cut off, or is listed as dropped, and never two
+// of those. Nothing is listed as cut off that wasn't held.
+pub fn no_item_vanishes_untold(edit buffer: Buffer<Point>, last: Fragment) -> Report {
+  claim if succeeds {
+    every position: Int {
+      is_held = buffer.at(position) is not none
+      is_dropped = source_in(result.dropped, position) is not none
+      if source_in(result.cut_off, position) is some(source) {
+        (old buffer).at(position)?.source == source and not is_held and not is_dropped
+      } else {
+        (old buffer).at(position) is none or is_held != is_dropped
+      }
+    }
+  }
+
+  buffer.add_flagged(last.offset, last.items, last.source, is_last: true)
 }
 
 spec fn was_given_up(events: [Event], position: Int) -> Bool {
@@ -221,7 +270,7 @@ spec fn was_given_up(events: [Event], position: Int) -> Bool {
 
 spec fn was_sent(events: [Event], position: Int, item: Point, source: Str) -> Bool {
   any event in events {
-    event is :arrive(fragment)
+    event is :arrive(fragment) | :arrive_flagged(fragment, _)
       and fragment.source == source
       and identical(fragment.item_at(position), some(item))
   }
