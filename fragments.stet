@@ -262,7 +262,6 @@ pub fn Buffer.add(edit self, offset: Int, items: [Item], source: Str) -> Report 
   usable = items[late..items.size - past_end]
   span = Span { start, end: start + usable.size }
   conflicts = @pieces.differences(start, usable)
-  proof @disagrees_if_any_conflict(offset, items, conflicts)
 
   match @policy {
     :first_wins => {}
@@ -365,7 +364,6 @@ pub fn Buffer.add_flagged(
   @check_length(length)
   if @policy == :reject {
     conflicts = @pieces.differences(offset, items)
-    proof @disagrees_if_any_conflict(offset, items, conflicts)
     if not conflicts.is_empty() { fail Rejection.conflicts(conflicts) }
   }
 
@@ -561,18 +559,6 @@ spec fn Buffer.has_conflicts(self, offset: Int, items: [Item], conflicts: [Stret
   are_joined(conflicts) and every position: Int {
     source_in(conflicts, position) == conflict(@at(position), offset, items, position)
   }
-}
-
-// If the list has any conflicts, its first position is one where the fragment disagrees.
-proof fn Buffer.disagrees_if_any_conflict(self, offset: Int, items: [Item], conflicts: [Stretch]) {
-  require @has_conflicts(offset, items, conflicts)
-  claim (not conflicts.is_empty()) == any position in offset..offset + items.size {
-    conflict(@at(position), offset, items, position) is not none
-  }
-
-  spans.first_stretch_comes_first(conflicts)
-  prove conflicts.is_empty()
-    or conflict(@at(conflicts[0].span.start), offset, items, conflicts[0].span.start) is not none
 }
 
 // The buffer holds each of the prefix's items, from the source that the prefix gives for it.

@@ -134,6 +134,10 @@ pub fn Pieces.differences<Item: Comparable + Copy + Owned>(
     source_in(result, position) == conflict(@at(position), start, items, position)
   }
 
+  claim result.is_empty() or any position in start..start + items.size {
+    conflict(@at(position), start, items, position) is not none
+  }
+
   var differences = List<Stretch>()
   spec var reached = start
   for entry in @ending_after(start) {
@@ -148,6 +152,14 @@ pub fn Pieces.differences<Item: Comparable + Copy + Owned>(
     if piece.start >= start + items.size { break }
     piece.add_differences(start, items, edit differences)
     spec reached = piece.end()
+  }
+
+  // If the list has any differences, its first position is one of them.
+  proof {
+    spans.first_stretch_comes_first(differences)
+    prove differences.is_empty()
+      or conflict(@at(differences[0].span.start), start, items, differences[0].span.start)
+        is not none
   }
 
   differences
