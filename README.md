@@ -29,6 +29,7 @@ demo/main.stet also handles a rejected fragment and a full buffer, and fetches t
 |-|-|
 | `Buffer<Item>.new(policy, capacity)` | Makes an empty buffer. The capacity is the most items that it keeps, and can be left out. |
 | `add(offset, items, source)` | Stores a fragment, and returns a `Report`. It fails with `:conflicts(stretches)` under `:reject`, and with `:out_of_range` if the offset is negative or the end doesn't fit in an Int. |
+| `add_flagged(offset, items, source, is_last)` | Does what `add` does, and if `is_last` is true, declares the fragment's end as the length too. It fails as `add` or `declare_length` would. |
 | `declare_length(length)` | Sets the total length, cuts off what's held past it, and returns the stretches that it cut. It discards lost positions past it too, without listing them. It fails with `:already_declared` if another length was declared, or else with `:before_front` if the length is less than `front`. |
 | `give_up(start, end)` | Makes the holes in a range lost, and returns the spans that this call made lost. It ignores any part before `front` or past `end`, does nothing for an empty or backward range, and never fails. |
 | `hand_over(patience)` | Passes any lost positions at the front, and then removes the items that follow, up to the next position that has none. It returns a `Prefix` with the `lost` span, or none, and the items' `offset`, `items` and `stretches`. The offset is where they start, even if there are none. The patience can be left out. |
@@ -54,8 +55,38 @@ A `Span` runs from `start` up to, but not including, `end`, and a `Stretch` is a
 | `dropped` | What there was no room for. That's whatever lay farthest from the front, even if it's part of this fragment, and it's a hole again. |
 | `late` | How many of the fragment's items were trimmed because their positions had been handed over, as items or as lost. |
 | `past_end` | How many were trimmed because they lie past the declared length. |
+| `cut_off` | If the fragment was marked as the last, the held items that lay past its end, and who had supplied those. They aren't also in `dropped`. |
 
 **The buffer can only compare a fragment with what it still holds.** It forgets what it hands over or drops. To check every source against the others, or to let the last really win, give it no capacity and call `hand_over` once, at the end.
+
+## Marking the last fragment
+If your stream doesn't announce its length, but flags its last fragment, pass each fragment's flag to `add_flagged`.
+
+```stet
+import local/fragments { Buffer }
+
+fn main() {
+  var buffer = Buffer<u8>.new(:first_wins)
+  _ = buffer.add_flagged(9, "?", "stray", is_last: false)
+
+  report = buffer.add_flagged(3, "de", "radio", is_last: true)
+  Console.print("{report.cut_off}")  // [9..10 from stray]
+  Console.print("{buffer.holes()}")  // [0..3]
+
+  _ = buffer.add_flagged(0, "abc", "radio", is_last: false)
+  Console.print(buffer.hand_over().items.utf8_lossy())  // abcde
+  Console.print("{buffer.is_finished()}")               // true
+}
+```
+
+A marked fragment's end becomes the length, just as if you'd declared it. That's its offset plus its number of items, even if it's empty, or they're late, or there's no room for them. It needn't be the last to arrive, and it may come more than once. Its items are treated like any others, and can have the room of those that it cuts off.
+
+It fails for the first of these reasons that applies, and then changes nothing.
+1. `Rejection.out_of_range`, as for `add`.
+2. `LengthError.already_declared` or `LengthError.before_front`, as for `declare_length`.
+3. `Rejection.conflicts`, under `:reject`.
+
+**A length never changes, so the first marked fragment that's accepted decides it.** If a flag or an offset can be damaged, check the fragment before you add it.
 
 ## Giving up
 Each position between `front` and `end` is held, lost or in a hole. A hole blocks all that follows it, and a lost range doesn't. There are two ways to lose a position, and neither discards a held item.
@@ -120,30 +151,32 @@ Memory goes by the items that are held, and not by their offsets. Each stored pi
 
 **A list of conflicts can be much larger than the fragment.** Each range takes up to 100 bytes and a copy of a label, and there can be one for every other item, as when two readings of 16-bit samples agree in just their high bytes. For 1 MiB of those, the list took 30 MB with a 5-byte label, and 140 MB with a 200-byte one. To keep it small, add such data in short fragments, or make each sample one item.
 
-`add` takes time for its own items, a search, any pieces that it overlaps or drops, and the ranges that it reports. If items of a recursive type hold a NaN deep inside, comparing them takes time for the square of that depth. `holes` and `stretches` visit every held piece. test/large.stet prints timings. On one machine, 1 GB in 1,000-byte fragments took 0.2 s in order, and 1.2 s out of order through a 4 MiB buffer that kept dropping.
+`add` takes time for its own items, a search, any pieces that it overlaps or drops, and the ranges that it reports. If items of a recursive type hold a NaN deep inside, comparing them takes time for the square of that depth. A marked fragment also takes time for the pieces that it cuts off, and under `:reject` it's compared twice. `holes` and `stretches` visit every held piece. test/large.stet prints timings. On one machine, 1 GB in 1,000-byte fragments took 0.2 s in order, and 1.2 s out of order through a 4 MiB buffer that kept dropping.
 
 A lost range takes the same time and memory whatever its size. That's up to 100 bytes, which the capacity doesn't count. Where many have been joined or filled, some of their room may not be given back. `give_up` takes time for a search, and for the pieces, lost ranges and holes inside its range, even if it has been given that range before. `holes` and `lost_ranges` visit every lost range. The other calls only pay for a search, and for the lost ranges that they fill, pass or discard.
 
 ## What's proved
 These hold for any calls, on buffers of bytes, F32s, F64s, texts and `data` records of two F64s.
-- After a fragment is accepted, each position has the item that the policy chose, from the source that supplied it, unless that was dropped.
+- After a fragment is accepted, each position has the item that the policy chose, from the source that supplied it, unless that was dropped or cut off.
+- Once a marked fragment is accepted, the length is its end. No call changes a length, and an unmarked fragment never sets one.
+- `cut_off` lists exactly the items that were held past a marked fragment's end, with their sources, and none of them is still held. For an unmarked fragment it's empty.
 - `hand_over` reports as lost exactly the positions from the front up to its offset, none of which had an item, and adds their number to `lost_passed`. It returns exactly the held items from there up to the next position that has none, with their sources. No other call moves the front, it never moves back, and nothing is held or still lost behind it, so each position is handed over once and in order.
 - If at least as many items are held as its patience, `hand_over` passes everything before the first of them. Otherwise it passes exactly the lost positions at the front.
 - `give_up` makes lost exactly the positions of its range that were in holes, returns those, and changes nothing else. No other call adds to the lost ranges.
 - A position stops being lost exactly when an accepted fragment covers it, a length cuts it off or the front passes it.
 - Conflicts are reported exactly where a fragment differs from a held item. Two floats differ if one is less than the other or just one is a NaN, and two records differ if either field does.
-- A fragment is rejected only for the two reasons above, and always for those. A rejected fragment or a refused length changes nothing.
+- A fragment is rejected only for the reasons above, and always for those. A marked one is given the first that applies, and a length's error holds the number that declaring would give. A rejected fragment or a refused length changes nothing.
 - A length is refused with `:already_declared` exactly when another was declared, and otherwise with `:before_front` exactly when it's less than the front. Each error holds the right number.
 - Each position between the front and the end is exactly one of held, lost or in a hole. `lost_ranges` lists exactly those that are lost, and `holes` those in holes. Those lists and `give_up`'s are ascending, with neighbors joined. What's dropped is among the holes, even if it had been lost.
 - Between calls, the buffer never holds more than its capacity. It drops only enough to get down to that, keeps nothing farther than what it dropped, and reports exactly what it dropped.
 - No stored piece has more than 4,096 items.
-- No index is out of range, no number overflows, and neither `panic` in pieces.stet can be reached. `add`, `declare_length`, `give_up`, `hand_over`, `holes`, `lost_ranges` and `stretches` always end.
+- No index is out of range, no number overflows, and neither `panic` in pieces.stet can be reached. `add`, `add_flagged`, `declare_length`, `give_up`, `hand_over`, `holes`, `lost_ranges` and `stretches` always end.
 
-Five more are proved for bytes, in proved.stet. If all fragments come from one original, and nothing is lost, then in any order, and under any policy and capacity, none is rejected or conflicts, and what's handed over is that original or the start of it. And however full the buffer is, sending the missing item at the front gets something handed over.
+Five more are proved for bytes, in proved.stet. If all fragments come from one original, any that's marked ends where that does, and nothing is lost, then in any order, and under any policy and capacity, none is rejected, conflicts or cuts anything off, and what's handed over is that original or the start of it. And however full the buffer is, sending the missing item at the front gets something handed over.
 
-The other three are about losses. If all fragments come from one original, then whatever is lost, writing a blank for each lost position leaves every item in its place, and `lost_passed` is the number of blanks. An item that's held before a `give_up` and a hand-over, with any patience, is still held or was handed over. And once everything has been given up, handing over until nothing comes brings the front to the end.
+The other three are about losses. If all fragments come from one original in that way, then whatever is lost, writing a blank for each lost position leaves every item in its place, and `lost_passed` is the number of blanks. An item that's held before a `give_up` and a hand-over, with any patience, is still held or was handed over. And once everything has been given up, handing over until nothing comes brings the front to the end.
 
-Three are proved there for records of two floats, whatever the sources say. Each item that's handed over was sent for that position, by the source that's credited with it. A hand-over with no patience only passes positions that were given up. And under `:reject`, with no capacity, no declared length and nothing handed over, if no fragment is rejected then the buffer agrees with every number in every one of them.
+Five are proved there for records of two floats, whatever the sources say. Each item that's handed over was sent for that position, by the source that's credited with it. A hand-over with no patience only passes positions that were given up. Whatever follows a marked fragment that's accepted, the length stays its end, and the front never passes that. After a marked fragment is accepted, each position that had an item is exactly one of still held, listed as cut off or listed as dropped. And under `:reject`, with no capacity, no declared length and nothing handed over, if no fragment is rejected then the buffer agrees with every number in every one of them.
 
 ## What's only tested
 - **Other item types** run the same code, but have no proofs of their own. That includes finding a NaN inside a tuple, a variant, a collection or a record that lends its fields, which tests/items.tests tries.
