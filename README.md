@@ -156,31 +156,55 @@ Memory goes by the items that are held, and not by their offsets. Each stored pi
 A lost range takes the same time and memory whatever its size. That's up to 100 bytes, which the capacity doesn't count. Where many have been joined or filled, some of their room may not be given back. `give_up` takes time for a search, and for the pieces, lost ranges and holes inside its range, even if it has been given that range before. `holes` and `lost_ranges` visit every lost range. The other calls only pay for a search, and for the lost ranges that they fill, pass or discard.
 
 ## What's proved
-These hold for any calls, on buffers of bytes, F32s, F64s, texts and `data` records of two F64s.
+These hold for any calls, on buffers of bytes, F32s, F64s, texts and `Point`, a `data` record of two F64s in proved.stet. **They aren't proved for a record of your own,** even one with the same fields. The rule on conflicts is known to fail for a record that holds a NaN and skips a field for another trait, as in `is Json { skip right }` (see REVIEWS.md).
+
+**Adding**
 - After a fragment is accepted, each position has the item that the policy chose, from the source that supplied it, unless that was dropped or cut off.
+- Conflicts are reported exactly where a fragment differs from a held item. Two floats differ if one is less than the other or just one is a NaN, and two Points differ if either field does.
+- A fragment is rejected exactly when it's out of range, it's marked and its end can't be declared as the length, or it conflicts under `:reject`. It's given the first of those reasons that applies. A rejected fragment changes nothing.
+- Between calls, the buffer never holds more than its capacity. It drops only enough to get down to that, keeps nothing farther than what it dropped, and reports exactly what it dropped.
+
+**The length**
 - Once a marked fragment is accepted, the length is its end. No call changes a length, and an unmarked fragment never sets one.
 - `cut_off` lists exactly the items that were held past a marked fragment's end, with their sources, and none of them is still held. For an unmarked fragment it's empty.
-- `hand_over` reports as lost exactly the positions from the front up to its offset, none of which had an item, and adds their number to `lost_passed`. It returns exactly the held items from there up to the next position that has none, with their sources. No other call moves the front, it never moves back, and nothing is held or still lost behind it, so each position is handed over once and in order.
+- A length, whether it's declared or marked, is refused with `:already_declared` exactly when there's another, and otherwise with `:before_front` exactly when it's less than the front. The error holds that other length, or the front. A refused length changes nothing.
+
+**Handing over**
+- Each position is handed over once and in order. Only `hand_over` moves the front, it never moves back, and nothing is held or still lost behind it.
+- `hand_over` reports as lost exactly the positions from the front up to its offset, none of which had an item, and adds their number to `lost_passed`. It returns exactly the held items from there up to the next position that has none, with their sources.
 - If at least as many items are held as its patience, `hand_over` passes everything before the first of them. Otherwise it passes exactly the lost positions at the front.
+
+**Holes and losses**
+- Each position between the front and the end is exactly one of held, lost or in a hole. What's dropped is in a hole, even if it had been lost.
 - `give_up` makes lost exactly the positions of its range that were in holes, returns those, and changes nothing else. No other call adds to the lost ranges.
 - A position stops being lost exactly when an accepted fragment covers it, a length cuts it off or the front passes it.
-- Conflicts are reported exactly where a fragment differs from a held item. Two floats differ if one is less than the other or just one is a NaN, and two records differ if either field does.
-- A fragment is rejected only for the reasons above, and always for those. A marked one is given the first that applies, and a length's error holds the number that declaring would give. A rejected fragment or a refused length changes nothing.
-- A length is refused with `:already_declared` exactly when another was declared, and otherwise with `:before_front` exactly when it's less than the front. Each error holds the right number.
-- Each position between the front and the end is exactly one of held, lost or in a hole. `lost_ranges` lists exactly those that are lost, and `holes` those in holes. Those lists and `give_up`'s are ascending, with neighbors joined. What's dropped is among the holes, even if it had been lost.
-- Between calls, the buffer never holds more than its capacity. It drops only enough to get down to that, keeps nothing farther than what it dropped, and reports exactly what it dropped.
+- `lost_ranges` lists exactly the lost positions, and `holes` those in holes. Those lists and `give_up`'s are ascending, with neighbors joined.
+
+**Running**
 - No stored piece has more than 4,096 items.
 - No index is out of range, no number overflows, and neither `panic` in pieces.stet can be reached. `add`, `add_flagged`, `declare_length`, `give_up`, `hand_over`, `holes`, `lost_ranges` and `stretches` always end.
 
-Five more are proved for bytes, in proved.stet. If all fragments come from one original, any that's marked ends where that does, and nothing is lost, then in any order, and under any policy and capacity, none is rejected, conflicts or cuts anything off, and what's handed over is that original or the start of it. And however full the buffer is, sending the missing item at the front gets something handed over.
+proved.stet also proves some rules about several calls, each for just one type of item.
 
-The other three are about losses. If all fragments come from one original in that way, then whatever is lost, writing a blank for each lost position leaves every item in its place, and `lost_passed` is the number of blanks. An item that's held before a `give_up` and a hand-over, with any patience, is still held or was handed over. And once everything has been given up, handing over until nothing comes brings the front to the end.
+**For bytes from honest sources.** Here all fragments come from one original, and any length that's declared or marked is that original's. The order, the policy and the capacity can be any.
+- If nothing is lost, no fragment is rejected, conflicts or cuts anything off, and what's handed over is the original or the start of it.
+- Whatever is lost, writing a blank for each lost position leaves every item in its place, and `lost_passed` is the number of blanks.
 
-Five are proved there for records of two floats, whatever the sources say. Each item that's handed over was sent for that position, by the source that's credited with it. A hand-over with no patience only passes positions that were given up. Whatever follows a marked fragment that's accepted, the length stays its end, and the front never passes that. After a marked fragment is accepted, each position that had an item is exactly one of still held, listed as cut off or listed as dropped. And under `:reject`, with no capacity, no declared length and nothing handed over, if no fragment is rejected then the buffer agrees with every number in every one of them.
+**For bytes from any source**
+- However full the buffer is, sending the missing item at the front gets something handed over.
+- An item that's held before a `give_up` and a hand-over, with any patience, is still held or was handed over.
+- Once everything has been given up, handing over until nothing comes brings the front to the end.
+
+**For Points from any source**
+- Each item that's handed over was sent for that position, by the source that's credited with it.
+- A hand-over with no patience only passes positions that were given up.
+- Once a marked fragment is accepted, the length stays its end whatever follows, and the front never passes that.
+- After a marked fragment is accepted, each position that had an item is exactly one of still held, listed as cut off or listed as dropped.
+- If a `:reject` buffer accepts every fragment, it agrees with every number in every one of them. That's with no capacity, no length and nothing handed over.
 
 ## What's only tested
 - **Other item types** run the same code, but have no proofs of their own. That includes finding a NaN inside a tuple, a variant, a collection or a record that lends its fields, which tests/items.tests tries.
-- **Time and memory.** Only the limit on a piece's size is proved. tests/cost.tests counts steps, to check that a small call stays cheap in a large buffer, even among many lost ranges, that a large one grows in proportion, that a lost range's size costs nothing, and that a long label isn't paid for by the item. tests/memory.tests runs buffers under memory limits. The figures above that are given as measurements were taken once, and nothing checks them.
+- **Time and memory,** and only with bytes as items. The limit on a piece's size is proved, but it counts items, so a small call can be slow if they're large (see REVIEWS.md). tests/cost.tests counts steps, to check that a small call stays cheap in a large buffer, even among many lost ranges, that a large one grows in proportion, that a lost range's size costs nothing, and that a long label isn't paid for by the item. tests/memory.tests runs buffers under memory limits. The figures above that are given as measurements were taken once, and nothing checks them.
 - **The wording of messages,** and a span's `size` and `has`.
 
 tests/model.tests also compares the calls with a plain version that has a slot for each position.
