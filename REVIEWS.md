@@ -58,6 +58,6 @@ Rule 3's two exceptions behave as it says, and the owner has settled them.
 ### What else I tried, and found right
 - 720,000 random calls on i16 items in a built program, against a model of my own. They mixed all three policies, capacities, marked and empty fragments, damaged items, giving up and patience, with fragments of up to 20,000 items, at 0 and up against the largest Int.
 - The smallest and largest Ints as offsets, ranges and positions.
-- NaNs of both signs and signed zeros, in 25 kinds of item. A NaN 10,000 links deep took 1.2 s to compare.
+- NaNs of both signs and signed zeros, in 22 kinds of item besides those of bug 3 and of rule 3's exceptions. A NaN 10,000 links deep took 1.2 s to compare.
 - Ten million one-byte pieces with a lost range before each: 6 s in order, 7 s backward and 31 s shuffled.
 - The three programs in README.md, which print what it says.
