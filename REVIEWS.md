@@ -61,3 +61,74 @@ Rule 3's two exceptions behave as it says, and the owner has settled them.
 - NaNs of both signs and signed zeros, in 22 kinds of item besides those of bug 3 and of rule 3's exceptions. A NaN 10,000 links deep took 1.2 s to compare.
 - Ten million one-byte pieces with a lost range before each: 6 s in order, 7 s backward and 31 s shuffled.
 - The three programs in README.md, which print what it says.
+
+## 2027-01-07, of 700fc93
+The code is the same as in the review above, so I looked where that one didn't: at items with their own test for `==`, at the demos' loops with large input, and at copied and shared buffers. I found two more bugs, both with such items. Neither loses or misplaces an item.
+
+### Bugs, worst first
+
+#### 1. A program can't be released if its items' `==` ignores case by `unicode.lower`
+```stet
+import unicode
+import local/fragments { Buffer }
+
+type Name { text: Text }
+
+Name is Equal {
+  fn equals(self, other: Self) -> Bool { unicode.lower(@text) == unicode.lower(other.text) }
+}
+
+fn main() {
+  var buffer = Buffer<Name>.new(:first_wins)
+  _ = buffer.add(0, [Name { text: "a" }], "tape")
+  Console.print("{buffer.hand_over().items.size}")
+}
+```
+- **Right answer:** `stet release` passes. README.md allows "any type that can be copied and compared", and Stet's guide recommends `unicode.lower` for text that people write. A program that compares Names without the package releases.
+- **What it did:** it builds, and prints 1. But `stet release` ends with `FAILED: the claim at deps/local.fragments/pieces.stet:283 isn't proved`, with or without `--thorough`. `unicode.name_key` fails in the same way, and so does a ring of floats whose test compares `@slots[@head..] + @slots[..@head]`, with no `where` on its head. `lower_ascii()` passes.
+- **It isn't bug 1 above,** since the type isn't recursive, and another claim fails. Try both after a fix.
+
+#### 2. If a record holds a NaN, its own `==` is disregarded, even if it lends its fields
+```stet
+import local/fragments { Buffer, Comparable }
+
+type Reading { unit: Text, value: F64 }
+
+Reading is Equal {
+  fn equals(self, other: Self) -> Bool {
+    @unit.lower_ascii() == other.unit.lower_ascii() and @value == other.value
+  }
+}
+
+pub Reading is Comparable { may read }
+
+fn main() {
+  for value in [1.0, 0.0 / 0.0] {
+    var buffer = Buffer<Reading>.new(:reject)
+    _ = buffer.add(0, [Reading { unit: "Hz", value }], "tape")
+    _ = buffer.add(0, [Reading { unit: "HZ", value }], "disk") catch e {
+      Console.print("{value}: {e}")
+    }
+  }
+}
+```
+- **Right answer:** it prints nothing. The units are the same by the record's test, and a NaN agrees with a NaN, so the items don't "really differ". The record lends its fields, so it's no exception to rule 3 in NOTES.md. Its test ignores no field, so README.md has nothing for it to skip.
+- **What it did:** it printed `NaN: the fragment disagrees with [0..1 from tape]`. With `skip unit`, a NaN in "volts" agrees with a NaN in "amps" instead. A ring of floats that's compared by its contents also conflicts with an equal one whose head is elsewhere, if they hold a NaN.
+- **It can miss a real conflict too.** Take a row with a `Map<Text, F64>`, whose test also compares `keys()`, so that the order of its columns counts. Under `:reject`, (b: 1, a: 2) is rejected against (a: 2, b: 1), but (b: 1, a: NaN) is accepted against (a: NaN, b: 1).
+
+### For the owner to decide
+README.md or NOTES.md allows each of these. I tried them, and they could hurt a user.
+- **Should items that are ready be dropped?** Take demo/recording.stet's capacity of 1,000,000 and its patience, and send 3 MB in order, as two equal fragments with hand-overs after each. Nothing is missing, but 1,000,000 samples end up lost. `dropped` is the only sign at the time, and the demo, which README.md shows, ignores it.
+- **Should demo/main.stet ask for no more than fits?** It fetches the whole of the first hole each time, and all but a capacity's worth is dropped. With a capacity of 1 MB, a 100 MB file took 5 GB of fetching. A 400 MB one took 80 GB and 37 s, with no network, and 1 GB hadn't ended after 150 s.
+- **Should an item that there's no room for undo giving up?** With a capacity of 2 and a length of 6, add "ab" at 0, give up on everything, and add "d" at 3. That's dropped, so hand-overs stop at 3, and the buffer doesn't finish until it's given up again. Without the "d" it would have finished.
+- **Should README.md offer a declared length as the remedy for damaged offsets?** It only helps with those past the end. With a length of 1,000, four stray bytes at 996 and a patience of 4, one hand-over loses 0..996 and finishes the buffer. The real fragments are then late.
+- **Should `holes` and `give_up` take time for pieces that have no hole between them?** With 100,000 packets of 1,000 bytes held behind a single hole, calling `holes()` after each took 18 s in all. With one packet in 100 missing and no hand-over, `give_up(0, end - 100_000)` after each took 17 s, against 0.16 s for 10,000 packets.
+
+### What else I tried, and found right
+- 60,000 random calls on Text items in a released program, against a model of my own. They had empty and non-ASCII labels, marked fragments and fragments of up to 6,000 items, checked the wording of rejections, and switched between a buffer and its earlier copies.
+- Eight tasks that sent one file to a shared buffer, each in its own order, with overlaps and repeated marks.
+- NaNs and signed zeros in 15 kinds of item, most from another module, including distinct, refined and generic types, read-only fields and std's vectors. Optionals and `()` as items, and arrays of 1 MiB. A part whose type is private works with the line that the compiler suggests.
+- `stet release` of a caller with more than 20 other types of item, including std's sets and maps, and of the package itself. A caller can say `must only panic explicitly`. It can't say `must not panic`, because of the sorted map's panic that README.md names.
+- One hand-over of 1 GiB, which took half a second, and 1.3 GB of memory at its peak.
+
+I didn't try the package in a web page.
