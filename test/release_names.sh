@@ -1,0 +1,2 @@
+#!/bin/sh
+exec test/programs/release.sh test/programs/names.stet
