@@ -16,15 +16,37 @@ pub trait Comparable: Equal reads {
 
 // Whether two items are equal, apart from NaNs that they both have in the same places.
 pub fn agree<Item: Comparable>(a: Item, b: Item) -> Bool {
-  claim result == not differ(a, b)
-
   a == b or (a != a and b != b and a.parts_agree(b))
 }
 
-// What claims mean by "differ". It relies on `parts_agree`, so proved.stet spells out what it comes
-// to for each type that's proved.
+// What claims mean by "differ". proved.stet spells out what it comes to for each type that's
+// proved.
+//
+// A user's release may prove these claims again for any type of item, whose `==` may recurse, panic
+// or never end. So outside proved.stet, a proof has to go by the answer of `agree`, and not by
+// `==`.
 pub spec fn differ<Item: Comparable>(a: Item, b: Item) -> Bool {
-  if a == a or b == b { a != b } else { a != b and not a.parts_agree(b) }
+  agree(a, b) returns _ and not agree(a, b)
+}
+
+// Whether two runs of items agree throughout. It has no early exit, so that numbers are compared
+// many at a time.
+pub simd fn runs_agree<Item: Comparable>(a: [Item], b: [Item]) -> Bool {
+  require a.size == b.size
+  claim if result {
+    every index in 0..a.size { not differ(a[index], b[index]) }
+  }
+
+  var differs = u8(0)
+  for index in 0..a.size {
+    invariant if differs == 0 {
+      every other in 0..index { not differ(a[other], b[other]) }
+    }
+
+    differs |= if agree(a[index], b[index]) { 0 } else { 1 }
+  }
+
+  differs == 0
 }
 
 F64 is Comparable {

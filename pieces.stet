@@ -4,7 +4,7 @@
 part proofs/pieces
 
 import sorted { Entry, Iter, SortedMap }
-import ./comparison { Comparable, agree, differ }
+import ./comparison { Comparable, agree, differ, runs_agree }
 import ./spans {
   Span, Stretch, add_stretch, are_apart, are_joined, covers, end_by, is_before, source_in,
 }
@@ -184,7 +184,7 @@ fn Piece.add_differences<Item: Comparable + Copy + Owned>(
   high = min(start + items.size, @end())
 
   // Most overlaps agree, and comparing them whole is much faster.
-  if @items[low - @start..high - @start] == items[low - start..high - start] { return }
+  if runs_agree(@items[low - @start..high - @start], items[low - start..high - start]) { return }
 
   // Each run of differences is added whole, since adding a stretch takes time for its label.
   var run_start = low

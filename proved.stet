@@ -1,6 +1,6 @@
 // Claims about several calls, worded from the side of someone who is waiting for their data. They
 // don't mention how the buffer decides anything. Users of the package can't import this file.
-import ./comparison { differ }
+import ./comparison { agree, differ }
 import ./fragments { Buffer, Capacity, Comparable, Patience, Policy, Prefix, Report, Span }
 import ./spans { source_in }
 
@@ -148,21 +148,32 @@ pub fn giving_up_gets_to_the_end(edit buffer: Buffer<u8>) {
 // An item that can hold a NaN beside a real number.
 pub data Point { x: F64, y: F64 }
 
-// `add` claims to report a conflict exactly where items `differ`. These say what that means,
-// without the code that compares them.
+// `add` claims to report a conflict exactly where items `differ`, which goes by `agree`. These say
+// what both mean, without the code that compares them.
 
-pub proof fn bytes_differ_unless_equal(a: u8, b: u8) { claim differ(a, b) == (a != b) }
+pub proof fn bytes_differ_unless_equal(a: u8, b: u8) {
+  claim differ(a, b) == (a != b)
+  claim agree(a, b) == not differ(a, b)
+}
 
-pub proof fn texts_differ_unless_equal(a: Text, b: Text) { claim differ(a, b) == (a != b) }
+pub proof fn texts_differ_unless_equal(a: Text, b: Text) {
+  claim differ(a, b) == (a != b)
+  claim agree(a, b) == not differ(a, b)
+}
 
-pub proof fn floats_differ_by_value(a: F64, b: F64) { claim differ(a, b) == values_differ(a, b) }
+pub proof fn floats_differ_by_value(a: F64, b: F64) {
+  claim differ(a, b) == values_differ(a, b)
+  claim agree(a, b) == not differ(a, b)
+}
 
 pub proof fn short_floats_differ_by_value(a: F32, b: F32) {
   claim differ(a, b) == (a < b or b < a or a.is_nan() != b.is_nan())
+  claim agree(a, b) == not differ(a, b)
 }
 
 pub proof fn records_differ_if_any_field_does(a: Point, b: Point) {
   claim differ(a, b) == (values_differ(a.x, b.x) or values_differ(a.y, b.y))
+  claim agree(a, b) == not differ(a, b)
 }
 
 // One is less than the other, or just one is a NaN.
