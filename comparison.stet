@@ -19,12 +19,10 @@ pub fn agree<Item: Comparable>(a: Item, b: Item) -> Bool {
   a == b or (a != a and b != b and a.parts_agree(b))
 }
 
-// What claims mean by "differ". proved.stet spells out what it comes to for each type that's
-// proved.
+// What claims mean by "differ". proved.stet spells that out for each type that's proved.
 //
 // A user's release may prove these claims again for any type of item, whose `==` may recurse, panic
-// or never end. So outside proved.stet, a proof has to go by the answer of `agree`, and not by
-// `==`.
+// or never end. So the other proofs have to go by the answer of `agree`, and not by `==`.
 pub spec fn differ<Item: Comparable>(a: Item, b: Item) -> Bool {
   agree(a, b) returns _ and not agree(a, b)
 }

@@ -108,6 +108,7 @@ pub fn Pieces.stretches_from(self, start: Int) -> List<Stretch> {
   for entry in @ending_after(start) {
     invariant reached >= start and @has_left(_rest.entries(), reached)
     invariant reached == start or every other in _rest.entries() { reached <= other.value.start }
+    invariant are_joined(stretches) and end_by(stretches, reached)
     invariant every position: Int {
       source_in(stretches, position)
         == if start <= position < reached { @at(position)?.source } else { none }
@@ -143,6 +144,7 @@ pub fn Pieces.differences<Item: Comparable + Copy + Owned>(
   for entry in @ending_after(start) {
     invariant reached >= start and @has_left(_rest.entries(), reached)
     invariant reached == start or every other in _rest.entries() { reached <= other.value.start }
+    invariant are_joined(differences) and end_by(differences, reached)
     invariant every position: Int {
       source_in(differences, position)
         == if position < reached { conflict(@at(position), start, items, position) } else { none }
@@ -165,6 +167,8 @@ pub fn Pieces.differences<Item: Comparable + Copy + Owned>(
   differences
 }
 
+// This and `add_stretch` have no `proved require`, since every user's release would have to prove
+// that for their type of item, along with all that's claimed here about comparing it.
 fn Piece.add_differences<Item: Comparable + Copy + Owned>(
   self,
   start: Int,
@@ -173,11 +177,11 @@ fn Piece.add_differences<Item: Comparable + Copy + Owned>(
 ) {
   require 0 <= start <= Int.max_value() - items.size
   require start < @end() and @start < start + items.size
-  proved require are_joined(differences) and end_by(differences, max(start, @start))
-  claim are_joined(differences) and end_by(differences, @start + @items.size)
-  claim every position: Int {
-    source_in(differences, position)
-      == (conflict(@at(position), start, items, position) else source_in(old differences, position))
+  claim if are_joined(old differences) and end_by(old differences, max(start, @start)) {
+    are_joined(differences) and end_by(differences, @start + @items.size) and every position: Int {
+      found = conflict(@at(position), start, items, position)
+      source_in(differences, position) == (found else source_in(old differences, position))
+    }
   }
 
   low = max(start, @start)
@@ -194,9 +198,11 @@ fn Piece.add_differences<Item: Comparable + Copy + Owned>(
       differ(@items[other - @start], items[other - start])
     }
 
-    invariant every other: Int {
-      found = if other < run_start { conflict(@at(other), start, items, other) } else { none }
-      source_in(differences, other) == (found else source_in(old differences, other))
+    invariant if are_joined(old differences) and end_by(old differences, low) {
+      are_joined(differences) and end_by(differences, run_start) and every other: Int {
+        found = if other < run_start { conflict(@at(other), start, items, other) } else { none }
+        source_in(differences, other) == (found else source_in(old differences, other))
+      }
     }
 
     if agree(@items[position - @start], items[position - start]) {

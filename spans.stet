@@ -20,11 +20,13 @@ Stretch is Shown {
 
 // Adds a stretch after the others, and joins it to the last one if it continues that.
 pub fn add_stretch(edit stretches: List<Stretch>, span: Span, source: Str) {
-  proved require span.start < span.end and are_joined(stretches) and end_by(stretches, span.start)
-  claim are_joined(stretches) and end_by(stretches, span.end)
-  claim every position: Int {
-    source_in(stretches, position)
-      == if span.has(position) { some(source) } else { source_in(old stretches, position) }
+  claim if span.start < span.end
+      and are_joined(old stretches)
+      and end_by(old stretches, span.start) {
+    are_joined(stretches) and end_by(stretches, span.end) and every position: Int {
+      source_in(stretches, position)
+        == if span.has(position) { some(source) } else { source_in(old stretches, position) }
+    }
   }
 
   if edit stretches.last() is some(last) and last.span.end == span.start and last.source == source {
