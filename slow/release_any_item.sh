@@ -86,4 +86,4 @@ item claimed 'Item { parts: [1], total: 1 }' 'pub type Item { parts: List<Int>, 
 item block '[u8(0); 65536]' 'pub type Item = [u8; 65536]'
 item unit '()' 'pub type Item = ()'
 
-test/programs/release.sh "$programs"/*.stet
+importers/release.sh "$programs"/*.stet

@@ -1,2 +1,2 @@
 #!/bin/sh
-exec test/programs/release.sh test/programs/recursive.stet
+exec importers/release.sh importers/recursive.stet
