@@ -1,7 +1,7 @@
 # Notes
 
 ## Open questions
-- **Should `add` itself take the flag?** Today a second call does, `add_flagged(offset, items, source, is_last)`, which takes marked and unmarked fragments alike. A marked fragment can fail in two more ways. If `add` could too, then a program that matches on every reason for a rejection would stop compiling, even though it marks nothing.
+None.
 
 ## Rules that must always hold
 1. Each item that I'm handed is the one that my policy chose for that position, and is credited to the source that supplied it.
@@ -14,6 +14,7 @@
 8. Each position between the front and the end is exactly one of held, lost or in a hole.
 9. Once a marked fragment is accepted, the length is its end, and never changes.
 10. I'm told of exactly the held items that its length cut off.
+11. If my program releases without the buffer, the type of item that I put in one doesn't stop it from releasing.
 
 ## Other rules
 - Under `:last_wins`, the new source is credited with its whole fragment, even where it agrees with what was there. Under the other policies, the first source keeps the credit.
@@ -31,6 +32,7 @@
 - Until the front has passed it, a lost position takes an item as a hole does, and stops being lost. If that item is dropped, even by the same call, the position is a hole again.
 - Declaring the length discards the lost positions past it, and doesn't list them.
 - Lost positions that were passed count toward the front, so an item for one is late, and a buffer can finish with losses.
+- The flag has its own call, `add_flagged`, so that a program that marks nothing has no more reasons for a rejection to handle.
 - A fragment that's marked as the last declares its end as the length. That's its offset plus its number of items as sent, even if it has none, or they're late or dropped. It may come at any time, and more than once.
 - A marked fragment is rejected first for being out of range, then for a length that I couldn't have declared, with the error that declaring gives, and then for conflicts.
 - A marked fragment's length cuts items off before the capacity is applied. So the room that they took is free for it, and they're never listed as dropped.
