@@ -6,7 +6,7 @@ None.
 ## Rules that must always hold
 1. Each item that I'm handed is the one that my policy chose for that position, and is credited to the source that supplied it.
 2. I'm handed each position once and in order, either as an item or as lost, and that's never revised.
-3. A conflict is reported exactly where my fragment really differs from an item that the buffer holds. There are two exceptions, which conflict even with their own copies. One is a record with private fields that holds a NaN, unless its module lends the fields. The other is a stored function with a NaN among its arguments.
+3. A conflict is reported exactly where my fragment really differs from an item that the buffer holds. There are two exceptions, which conflict even with their own copies. One is a record that holds a NaN and has private fields, or skips a field for another trait such as Json, unless its module lends the fields. The other is a stored function with a NaN among its arguments.
 4. A rejected fragment changes nothing.
 5. The holes are exactly what's still missing and isn't lost, including whatever was dropped.
 6. Between calls, the buffer never keeps more than its capacity. It drops only what it has to, and the farthest from the front first.

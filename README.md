@@ -142,7 +142,7 @@ If offsets can be damaged, declare the length first. Otherwise one stray fragmen
 ## When items differ
 Items that are `==` agree, so 0.0 agrees with -0.0. A NaN agrees with any other NaN, and with no number. That goes for F32 and F64, while F16 and BF16 are compared by their bits. Items that hold NaNs are compared part by part, through records, tuples, variants, lists, arrays, deques, maps and sorted maps, so (NaN, 0.25) agrees with itself and conflicts with (NaN, 0.75).
 
-**If a record with private fields holds a NaN, it conflicts even with its own copy,** since the package can't see its fields. To have them compared, write `pub T is Comparable { may read }` in the record's module, and import `Comparable` from this package. If the record has its own test for `==`, add `skip FIELD` for each field that the test ignores. There's no such remedy for another package's record, or for a stored function with a NaN among its arguments.
+**If a record with private fields holds a NaN, it conflicts even with its own copy,** since the package can't see its fields. **A record that skips a field for another trait counts as one with private fields,** even if they're all public, as with `Sample is Json { skip right }`. To have the fields compared, write `pub T is Comparable { may read }` in the record's module, and import `Comparable` from this package. If the record has its own test for `==`, add `skip FIELD` for each field that the test ignores. There's no such remedy for another package's record, or for a stored function with a NaN among its arguments.
 
 Any other type that has `==` is `Comparable` already, unless it has a part whose type is private, and then the compiler says which line to add. Code of yours that's generic in the item asks for `Item: Comparable + Copy + Owned`.
 
@@ -156,7 +156,7 @@ Memory goes by the items that are held, and not by their offsets. Each stored pi
 A lost range takes the same time and memory whatever its size. That's up to 100 bytes, which the capacity doesn't count. Where many have been joined or filled, some of their room may not be given back. `give_up` takes time for a search, and for the pieces, lost ranges and holes inside its range, even if it has been given that range before. `holes` and `lost_ranges` visit every lost range. The other calls only pay for a search, and for the lost ranges that they fill, pass or discard.
 
 ## What's proved
-These hold for any calls, on buffers of bytes, F32s, F64s, texts and `Point`, a `data` record of two F64s in proved.stet. **They aren't proved for a record of your own,** even one with the same fields. The rule on conflicts is known to fail for a record that holds a NaN and skips a field for another trait, as in `is Json { skip right }` (see REVIEWS.md).
+These hold for any calls, on buffers of bytes, F32s, F64s, texts and `Point`, a `data` record of two F64s in proved.stet. **They aren't proved for a record of your own,** even one with the same fields.
 
 **Adding**
 - After a fragment is accepted, each position has the item that the policy chose, from the source that supplied it, unless that was dropped or cut off.

@@ -7,8 +7,9 @@
 import sorted { SortedMap }
 import type_parts { Array }
 
-// Nearly every type that has `==` meets this. A record with private fields is only compared by
-// `==`, unless its own module lends its fields, with the line `pub T is Comparable { may read }`.
+// Nearly every type that has `==` meets this. A record that has private fields, or skips a field
+// for another trait, is only compared by `==`, unless its own module lends its fields, with the
+// line `pub T is Comparable { may read }`.
 pub trait Comparable: Equal reads {
   // This is only asked if neither item is equal to itself.
   internal parts_agree(self, other: Self) -> Bool uses nothing

@@ -18,8 +18,9 @@ pub type Span = spans.Span
 pub type Stretch = spans.Stretch
 
 // What an item's type has to meet, as nearly every type that has `==` does. Items that hold NaNs
-// are compared part by part. To allow that for a record with private fields, write
-// `pub T is Comparable { may read }` in its module, or else such items always conflict.
+// are compared part by part. To allow that for a record that has private fields, or skips a field
+// for another trait, write `pub T is Comparable { may read }` in its module, or else such items
+// always conflict.
 pub trait Comparable = comparison.Comparable
 
 // What to do where a fragment overlaps items that the buffer holds.

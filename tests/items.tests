@@ -1,6 +1,7 @@
 // Which items conflict, for each kind of type that an item can have.
 import fragments { Buffer, Comparable, Policy, Span, Stretch }
 import half { F16 }
+import json { Json }
 import sorted { SortedMap }
 
 const nan = 0.0 / 0.0
@@ -192,6 +193,7 @@ test "however numbers are packed, items conflict exactly if a number differs" (p
   three.expect_compared(floats => [floats[0], floats[1], floats[2]])
   three.expect_compared(floats => Position { x: floats[0], y: floats[1], z: floats[2] })
   three.expect_compared(floats => Shape.box(floats[0], floats[1], floats[2]))
+  three.expect_compared(floats => (floats[0], SkippingLent { left: floats[1], right: floats[2] }))
 }
 
 type Hidden { left: F64, right: F64 }
@@ -203,6 +205,31 @@ test "a record that hides a NaN always conflicts, unless it lends its fields" {
   expect_all_differ([Hidden { left: 1.0, right: 1.0 }, Hidden { left: 1.0, right: 2.0 }])
   expect conflicts(Hidden { left: nan, right: 1.0 }, Hidden { left: nan, right: each(1.0, 2.0) })
   expect_all_differ([Lent { left: nan, right: 1.0 }, Lent { left: nan, right: 2.0 }])
+}
+
+// A record that skips a field for any trait is only seen by the traits that it has a line for.
+data Skipping { left: F64, right: F64 = 0.0 }
+Skipping is Json { skip right }
+
+data SkippingLent { left: F64, right: F64 = 0.0 }
+SkippingLent is Json { skip right }
+pub SkippingLent is Comparable { may read }
+
+test "a record whose JSON skips a field is treated as one with private fields" {
+  expect_all_differ([Skipping { left: 1.0, right: 0.25 }, Skipping { left: 1.0, right: 0.75 }])
+  held = Skipping { left: nan, right: 0.25 }
+  expect conflicts(held, Skipping { left: nan, right: each(0.25, 0.75) })
+}
+
+test "if that record lends its fields, the skipped one is compared too" {
+  samples = [SkippingLent { left: nan, right: 0.25 }]
+  var buffer = Buffer<SkippingLent>.new(:reject)
+  _ = buffer.add(0, samples, "tape")
+  expect buffer.add(0, samples, "tape").conflicts.is_empty()
+  expect buffer.add_flagged(0, samples, "tape", is_last: each(false, true)).conflicts.is_empty()
+  expect buffer.add(0, [SkippingLent { left: nan, right: 0.75 }], "disk") fails :conflicts([
+    Stretch { span: Span { start: 0, end: 1 }, source: "tape" },
+  ])
 }
 
 type Name { text: Text }
