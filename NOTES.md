@@ -6,7 +6,10 @@ None.
 ## Rules that must always hold
 1. Each item that I'm handed is the one that my policy chose for that position, and is credited to the source that supplied it.
 2. I'm handed each position once and in order, either as an item or as lost, and that's never revised.
-3. A conflict is reported exactly where my fragment really differs from an item that the buffer holds. There are two exceptions, which conflict even with their own copies. One is a record that holds a NaN and has private fields, or skips a field for another trait such as Json, unless its module lends the fields. The other is a stored function with a NaN among its arguments.
+3. A conflict is reported exactly where my fragment really differs from an item that the buffer holds. There are three limits, each only where there's a NaN.
+   - A record that has private fields, or skips a field for another trait such as Json, conflicts even with its own copy, unless its module lends the fields or gives `parts_agree`.
+   - A record that has its own test for `==` and just lends its fields is compared by those, and not by its test. That can report a false conflict or miss a real one. If its module gives `parts_agree`, that decides.
+   - A stored function with a NaN among its arguments conflicts even with its own copy.
 4. A rejected fragment changes nothing.
 5. The holes are exactly what's still missing and isn't lost, including whatever was dropped.
 6. Between calls, the buffer never keeps more than its capacity. It drops only what it has to, and the farthest from the front first.

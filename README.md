@@ -142,7 +142,36 @@ If offsets can be damaged, declare the length first. Otherwise one stray fragmen
 ## When items differ
 Items that are `==` agree, so 0.0 agrees with -0.0. A NaN agrees with any other NaN, and with no number. That goes for F32 and F64, while F16 and BF16 are compared by their bits. Items that hold NaNs are compared part by part, through records, tuples, variants, lists, arrays, deques, maps and sorted maps, so (NaN, 0.25) agrees with itself and conflicts with (NaN, 0.75).
 
-**If a record with private fields holds a NaN, it conflicts even with its own copy,** since the package can't see its fields. **A record that skips a field for another trait counts as one with private fields,** even if they're all public, as with `Sample is Json { skip right }`. To have the fields compared, write `pub T is Comparable { may read }` in the record's module, and import `Comparable` from this package. If the record has its own test for `==`, add `skip FIELD` for each field that the test ignores. There's no such remedy for another package's record, or for a stored function with a NaN among its arguments.
+**If a record with private fields holds a NaN, it conflicts even with its own copy,** since the package can't see its fields. **A record that skips a field for another trait counts as one with private fields,** even if they're all public, as with `Sample is Json { skip right }`. To have the fields compared, write `pub T is Comparable { may read }` in the record's module, and import `Comparable` from this package. There's no such remedy for another package's record, or for a stored function with a NaN among its arguments.
+
+**If a record with its own test for `==` holds a NaN, that test isn't used,** since it fails even for a copy. Lending the fields has those compared instead, which can report a false conflict or miss a real one. If the test only ignores some fields, add `skip FIELD` to the line for each. Otherwise give `parts_agree` in the line. Write it as you wrote the test, but with `agree` in place of `==` for each part that may hold a NaN. It's only asked if neither item is equal to itself.
+
+```stet
+import local/fragments { Buffer, Comparable, agree }
+
+type Reading { unit: Text, value: F64 }
+
+Reading is Equal {
+  fn equals(self, other: Self) -> Bool {
+    @unit.lower_ascii() == other.unit.lower_ascii() and @value == other.value
+  }
+}
+
+pub Reading is Comparable {
+  fn parts_agree(self, other: Self) -> Bool {
+    @unit.lower_ascii() == other.unit.lower_ascii() and agree(@value, other.value)
+  }
+}
+
+fn main() {
+  nan = 0.0 / 0.0
+  var buffer = Buffer<Reading>.new(:first_wins)
+  for unit in ["Hz", "HZ", "volts"] {
+    report = buffer.add(0, [Reading { unit, value: nan }], "tape")
+    Console.print("{report.conflicts}")  // [], then [], then [0..1 from tape]
+  }
+}
+```
 
 Any other type that has `==` is `Comparable` already, unless it has a part whose type is private, and then the compiler says which line to add. Code of yours that's generic in the item asks for `Item: Comparable + Copy + Owned`.
 

@@ -11,8 +11,9 @@ import type_parts { Array }
 // for another trait, is only compared by `==`, unless its own module lends its fields, with the
 // line `pub T is Comparable { may read }`.
 pub trait Comparable: Equal reads {
-  // This is only asked if neither item is equal to itself.
-  internal parts_agree(self, other: Self) -> Bool uses nothing
+  // What `==` would say if a NaN were equal to a NaN. This is only asked if neither item is equal
+  // to itself. A record that has its own test for `==` can give it in its line.
+  parts_agree(self, other: Self) -> Bool uses nothing
 }
 
 // Whether two items are equal, apart from NaNs that they both have in the same places.

@@ -20,8 +20,12 @@ pub type Stretch = spans.Stretch
 // What an item's type has to meet, as nearly every type that has `==` does. Items that hold NaNs
 // are compared part by part. To allow that for a record that has private fields, or skips a field
 // for another trait, write `pub T is Comparable { may read }` in its module, or else such items
-// always conflict.
+// always conflict. A record with its own test for `==` can give `parts_agree` in that line.
 pub trait Comparable = comparison.Comparable
+
+// Whether two values are equal, apart from NaNs that they both have in the same places. Items
+// conflict unless they agree. Use it in your own `parts_agree`, for each part that may hold a NaN.
+pub fn agree<T: Comparable>(a: T, b: T) -> Bool { comparison.agree(a, b) }
 
 // What to do where a fragment overlaps items that the buffer holds.
 pub type Policy =

@@ -1,7 +1,7 @@
 // Claims about several calls, worded from the side of someone who is waiting for their data. They
 // don't mention how the buffer decides anything. Users of the package can't import this file.
-import ./comparison { agree, differ }
-import ./fragments { Buffer, Capacity, Comparable, Patience, Policy, Prefix, Report, Span }
+import ./comparison { differ }
+import ./fragments { Buffer, Capacity, Comparable, Patience, Policy, Prefix, Report, Span, agree }
 import ./spans { source_in }
 
 // `send_flagged` marks its fragment as the last if it reaches the end of the original.

@@ -77,6 +77,16 @@ $(own_test Name 'text: Text' "$lower")"
 item tree_of_names 'Item { text: "a", children: [] }' "import unicode
 $(own_test Item 'text: Text, children: List<Item>' "$lower and @children == other.children")
 pub Item is buffers.Comparable { may read }"
+item own_parts_agree 'Item { text: "a", value: 0.0 / 0.0, children: [] }' "import unicode
+$(own_test Item 'text: Text, value: F64, children: List<Item>' \
+  "$lower and @value == other.value and @children == other.children")
+pub Item is buffers.Comparable {
+  fn parts_agree(self, other: Self) -> Bool {
+    $lower
+      and buffers.agree(@value, other.value)
+      and buffers.agree(@children, other.children)
+  }
+}"
 
 # Types with rules of their own, and large or empty ones.
 item refined 'Item("a")' 'import unicode
