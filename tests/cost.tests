@@ -1,6 +1,7 @@
 // Checks what README.md says about time. It counts the test runner's steps, which don't depend on
 // the machine.
-import fragments { Buffer, Capacity, Policy }
+import fragments { Buffer, Capacity, Comparable, Policy }
+import random
 import runtime
 
 fn steps_so_far() -> Int {
@@ -191,5 +192,76 @@ test "a large call pays for a label by the piece, and not by the item" {
   // One pass over a label takes a step for every 8 bytes, so this allows 8 passes for each piece.
   for call in LargeCall.all {
     expect steps_of_large(long, call, source) - steps_of_large(short, call) <= pieces * label_size
+  }
+}
+
+// Ways to change every held item, with one call for each.
+type Churn = forward | backward | outside_in | by_halves | shuffled | dropped
+
+const churn_bits = 9
+const churn_size = 1 << churn_bits
+
+fn order_of(churn: Churn) -> List<Int> {
+  var order = List.filled_by(churn_size, call => match churn {
+    :forward | :shuffled | :dropped => call
+    :backward => churn_size - 1 - call
+    :outside_in => if call % 2 == 0 { call / 2 } else { churn_size - 1 - call / 2 }
+    :by_halves => Int(u32(call).reverse_bits() >> (32 - churn_bits))
+  })
+
+  var rng = random.new(1)
+  if churn == :shuffled { rng.shuffle(edit order) }
+  order
+}
+
+// The held items first come in fragments of the given size.
+fn steps_of_churn<Item: Comparable + Copy + Owned>(item: Item, churn: Churn, size: Size) -> Int {
+  var buffer = Buffer<Item>.new(:last_wins, capacity: churn_size)
+  start = if churn == :dropped { churn_size } else { 0 }
+  fragment = List.filled(size, item)
+  for number in 0..churn_size / size { _ = buffer.add(start + number * size, fragment, "north") }
+
+  order = order_of(churn)
+  steps = steps_of(() => {
+    for position in order { _ = buffer.add(position, fragment[..1], "south") }
+  })
+
+  expect "{buffer.stretches()}" == "[0..{churn_size} from south]"
+  steps
+}
+
+fn expect_arrival_matters_little<Item: Comparable + Copy + Owned>(item: Item) {
+  churn = each(Churn.all)
+  one_by_one = steps_of_churn(item, churn, 1)
+  for size in [16, churn_size] { expect steps_of_churn(item, churn, size) <= 4 * one_by_one }
+}
+
+const block_size = 32 << 10
+
+data OpenBlock { bytes: [u8; block_size] }
+type HiddenBlock { bytes: [u8; block_size] }
+type Payload = empty | full([u8; block_size])
+
+// Only its id is lent.
+type Tagged { id: Int, bytes: [u8; block_size] = [0; block_size] }
+
+pub Tagged is Comparable {
+  may read
+  skip bytes
+}
+
+test "how items first came matters little, if they own much memory" {
+  expect_arrival_matters_little(("a".repeat(block_size), List.filled(block_size, u8(1))))
+}
+
+test "nor if they're large themselves" {
+  expect_arrival_matters_little((1, Payload.full([1; block_size]), Box.of(1.0)))
+}
+
+test "nor if they're large records, whether or not their fields can be seen" {
+  match each(0..3) {
+    0 => expect_arrival_matters_little(OpenBlock { bytes: [1; block_size] })
+    1 => expect_arrival_matters_little(HiddenBlock { bytes: [1; block_size] })
+    else => expect_arrival_matters_little(Tagged { id: 1 })
   }
 }
