@@ -3,6 +3,9 @@
 // `==` alone can't, since a NaN isn't equal to itself, and nor is anything that holds one. A
 // repeated fragment would conflict with itself. Letting all such items agree would hide a real
 // difference beside the NaN. So they're compared part by part, down to their floats.
+//
+// The same trait estimates an item's size, since a second trait couldn't see the fields that a
+// user's line lends to this one.
 
 import sorted { SortedMap }
 import type_parts { Array }
@@ -13,7 +16,12 @@ import type_parts { Array }
 pub trait Comparable: Equal reads {
   // What `==` would say if a NaN were equal to a NaN. This is only asked if neither item is equal
   // to itself. A record that has its own test for `==` can give it in its line.
-  parts_agree(self, other: Self) -> Bool uses nothing
+  //
+  // Where the parts can't be seen, a false alarm does less harm than a conflict that's missed.
+  parts_agree(self, _other: Self) -> Bool uses nothing { false }
+
+  // About how many bytes an item takes, if all of its parts can be seen and come down to numbers.
+  internal const footprint: Int? = none
 }
 
 // Whether two items are equal, apart from NaNs that they both have in the same places.
@@ -49,11 +57,27 @@ pub simd fn runs_agree<Item: Comparable>(a: [Item], b: [Item]) -> Bool {
   differs == 0
 }
 
+Bool is Comparable { footprint = 1 }
+u8 is Comparable { footprint = 1 }
+i8 is Comparable { footprint = 1 }
+u16 is Comparable { footprint = 2 }
+i16 is Comparable { footprint = 2 }
+u32 is Comparable { footprint = 4 }
+i32 is Comparable { footprint = 4 }
+Char is Comparable { footprint = 4 }
+u64 is Comparable { footprint = 8 }
+Int is Comparable { footprint = 8 }
+i128 is Comparable { footprint = 16 }
+
 F64 is Comparable {
+  footprint = 8
+
   fn parts_agree(self, other: Self) -> Bool { @is_nan() and other.is_nan() }
 }
 
 F32 is Comparable {
+  footprint = 4
+
   fn parts_agree(self, other: Self) -> Bool { @is_nan() and other.is_nan() }
 }
 
@@ -62,6 +86,8 @@ List<T: Comparable> is Comparable {
 }
 
 Array<T: Comparable, n> is Comparable {
+  footprint = array_footprint(T.footprint, n)
+
   fn parts_agree(self, other: Self) -> Bool { all_agree(self, other) }
 }
 
@@ -90,6 +116,8 @@ fn all_agree<T: Comparable>(a: [T], b: [T]) -> Bool {
 
 // This includes tuples.
 every record of Comparable is Comparable {
+  footprint = record_footprint<Self>()
+
   fn parts_agree(self, other: Self) -> Bool {
     for part<F> in Self {
       if not agree(self[part], other[part]) { return false }
@@ -101,6 +129,8 @@ every record of Comparable is Comparable {
 
 // This includes optionals.
 every variant of Comparable is Comparable {
+  footprint = variant_footprint<Self>()
+
   fn parts_agree(self, other: Self) -> Bool {
     match self {
       for case(values) => {
@@ -117,6 +147,8 @@ every variant of Comparable is Comparable {
 
 // A refined or distinct type, a Box or a Frozen.
 every wrapper of Comparable is Comparable {
+  footprint = wrapper_footprint<Self>()
+
   fn parts_agree(self, other: Self) -> Bool {
     for part<F> in Self {
       if not agree(self[part], other[part]) { return false }
@@ -126,7 +158,32 @@ every wrapper of Comparable is Comparable {
   }
 }
 
-// Where the parts can't be seen, a false alarm does less harm than a conflict that's missed.
-every other type is Comparable {
-  fn parts_agree(self, _other: Self) -> Bool { false }
+every other type is Comparable {}
+
+fn array_footprint(item: Int?, size: Int) -> Int? { (try item).checked_mul(size) }
+
+fn record_footprint<R: record of Comparable>() -> Int? {
+  if R.facts.nests or not R.facts.skipped.is_empty() { return none }
+
+  var total = 0
+  for _<F> in R { total = try total.checked_add(try F.footprint) }
+  total
+}
+
+fn variant_footprint<V: variant of Comparable>() -> Int? {
+  if V.facts.nests { return none }
+
+  var total = 1
+  for case in V {
+    for _<F> in case { total = try total.checked_add(try F.footprint) }
+  }
+
+  total
+}
+
+fn wrapper_footprint<W: wrapper of Comparable>() -> Int? {
+  if W.facts.nests { return none }
+
+  for _<F> in W { return F.footprint }
+  none
 }

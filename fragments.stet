@@ -270,7 +270,7 @@ pub fn Buffer.add(edit self, offset: Int, items: [Item], source: Str) -> Report 
 
   match @policy {
     :first_wins => {}
-    :last_wins => @pieces.erase(span)
+    :last_wins => @pieces.erase(span, fragment_size: usable.size)
     :reject => if not conflicts.is_empty() { fail :conflicts(conflicts) }
   }
 

@@ -9,9 +9,17 @@ import ./spans {
   Span, Stretch, add_stretch, are_apart, are_joined, covers, end_by, is_before, source_in,
 }
 
-// A longer fragment is stored as several pieces. Trimming a piece copies what's left of it, so this
+// A longer fragment is stored as several pieces. Trimming a piece moves what's left of it, so this
 // bounds the cost of a small change to a large fragment.
 const max_piece_size = 4096
+
+// Items may be large, so what's left is also cut into parts, which later trims move less of. A part
+// has up to this many bytes, which is a whole piece of 8-byte numbers.
+const max_part_bytes = 32 << 10
+
+// If the items' size isn't known, a piece is cut into this many parts. So calls that each change
+// one item move any other three times at most.
+const parts_per_piece = 16
 
 // Consecutive items from one source.
 pub data Piece<Item: Copy + Owned> { start: Int, items: List<Item>, source: Text }
@@ -21,14 +29,17 @@ pub fn Piece.end(self) -> Int { @start + @items.size }
 
 pub fn Piece.span(self) -> Span { Span { start: @start, end: @end() } }
 
-// Returns a copy of some of the items. A list that was only truncated would keep all its memory.
-fn Piece.part(self, start: Int, end: Int) -> Piece<Item> {
-  require @start <= start <= end <= @end()
+// The most items in each part that a trim leaves. A call that copies in a fragment can afford to
+// move as many items as that has.
+fn Piece.part_size<Item: Comparable + Copy + Owned>(self, fragment_size: Size) -> Int {
+  claim result >= 1
 
-  Piece { start, items: @items[start - @start..end - @start], source: @source }
+  if Item.footprint is some(bytes) { return max(1, max_part_bytes / max(1, bytes)) }
+
+  max(max(1, fragment_size), @items.size.ceil_div(parts_per_piece))
 }
 
-pub type Pieces<Item: Copy + Owned> {
+pub type Pieces<Item: Comparable + Copy + Owned> {
   // Keyed by end, so that one search finds the piece that's at a position, or else the next one.
   by_end: SortedMap<Int, Piece<Item>>,
   pub readonly item_count: Int,
@@ -124,11 +135,7 @@ pub fn Pieces.stretches_from(self, start: Int) -> List<Stretch> {
 }
 
 // Returns where the stored items differ from these ones, with the stored items' sources.
-pub fn Pieces.differences<Item: Comparable + Copy + Owned>(
-  self,
-  start: Int,
-  items: [Item],
-) -> List<Stretch> {
+pub fn Pieces.differences(self, start: Int, items: [Item]) -> List<Stretch> {
   require 0 <= start <= Int.max_value() - items.size
   claim are_joined(result)
   claim every position: Int {
@@ -243,8 +250,8 @@ pub fn Pieces.fill(edit self, start: Int, items: [Item], source: Str) {
   }
 }
 
-// Removes the items in a span.
-pub fn Pieces.erase(edit self, span: Span) {
+// Removes the items in a span. `fragment_size` is how many items will be stored there, if any.
+pub fn Pieces.erase(edit self, span: Span, fragment_size: Size = 0) {
   claim every position: Int {
     identical(@at(position), if span.has(position) { none } else { (old self).at(position) })
   }
@@ -258,9 +265,13 @@ pub fn Pieces.erase(edit self, span: Span) {
 
     decreases @item_count
 
-    piece = @remove(next.end())
-    if piece.start < span.start { @insert(piece.part(piece.start, span.start)) }
-    if piece.end() > span.end { @insert(piece.part(span.end, piece.end())) }
+    var piece = @remove(next.end())
+    part_size = piece.part_size(fragment_size)
+    if piece.end() > span.end { @put_back(edit piece, span.end, part_size) }
+    if piece.start < span.start {
+      piece.items.truncate(span.start - piece.start)
+      @put_back(edit piece, piece.start, part_size)
+    }
   }
 }
 
@@ -406,6 +417,46 @@ fn Pieces.write(edit self, start: Int, items: [Item], source: Str) {
     size = min(max_piece_size, items.size - done)
     @insert(Piece { start: start + done, items: items[done..done + size], source })
     done += size
+  }
+}
+
+// Moves the items from a position on out of a piece that was removed, and stores them in parts.
+// Each part gets a new list, since one that was only truncated would keep all its memory.
+fn Pieces.put_back(edit self, edit piece: Piece<Item>, start: Int, part_size: Int) {
+  spec end = old piece.start + old piece.items.size
+
+  require piece.start <= start <= piece.end(), part_size >= 1
+  proved require piece.items.size <= 4096
+  proved require every position in start..end { @at(position) is none }
+  claim @item_count == old @item_count + end - start
+  claim piece.start == old piece.start and piece.source == old piece.source
+  claim identical(piece.items, (old piece).items[..start - piece.start])
+  claim every position: Int {
+    identical(
+      @at(position),
+      if start <= position < end { (old piece).at(position) } else { (old self).at(position) },
+    )
+  }
+
+  while piece.end() > start {
+    spec reached = piece.start + piece.items.size
+
+    invariant piece.start == old piece.start and piece.source == old piece.source
+    invariant start <= reached <= end
+    invariant identical(piece.items, (old piece).items[..piece.items.size])
+    invariant @item_count == old @item_count + end - reached
+    invariant every position: Int {
+      identical(
+        @at(position),
+        if reached <= position < end { (old piece).at(position) } else { (old self).at(position) },
+      )
+    }
+
+    decreases piece.items.size
+
+    part_start = max(start, piece.end() - part_size)
+    items = piece.items.split_off(part_start - piece.start)
+    @insert(Piece { start: part_start, items, source: piece.source })
   }
 }
 

@@ -274,3 +274,24 @@ test "types that have no floats need nothing but ==" {
   expect_all_differ([Set.of([1]), Set.of([1, 2])])
   expect_all_differ([Span { start: 0, end: 1 }, Span { start: 0, end: 2 }])
 }
+
+// Texts are cut into parts when their piece is trimmed, and bytes aren't.
+type Offset = Int where 0 <= it <= 200
+type Count = Int where 1 <= it <= 200
+
+test "items that are cut into parts end up where bytes do" (
+  capacity: Count?,
+  fragments: List<(Offset, Count, Bool)>,
+) {
+  var bytes = Buffer<u8>.new(:last_wins, capacity), texts = Buffer<Text>.new(:last_wins, capacity)
+  for number, (offset, count, is_single) in fragments {
+    items = List.filled_by(if is_single { 1 } else { count }, at => u8((number + at) % 251))
+    expect texts.add(offset, items.map(item => "{item}"), "{number}")
+      == bytes.add(offset, items, "{number}")
+  }
+
+  expect texts.stretches() == bytes.stretches()
+  for position in 0..400 {
+    expect texts.get(position) == bytes.get(position).map(item => "{item}")
+  }
+}

@@ -1,5 +1,5 @@
 // Checks what README.md says about memory. Each test is stopped if it holds more than its limit.
-import fragments { Buffer, Policy }
+import fragments { Buffer, Comparable, Policy }
 import sim
 import tasks
 
@@ -111,4 +111,25 @@ test "memory doesn't grow with the lost ranges that were passed" {
 
     expect buffer.lost_passed == 20_000
   })
+}
+
+data Stereo { left: i16, right: i16 }
+
+fn expect_patches_add_two_pieces<Item: Comparable + Copy + Owned>(item: Item, bytes: Int) {
+  fragment = List.filled(4096, item)
+  limited_to(200 * (4096 * bytes + 3 * piece_bytes) + 64 * kib, () => {
+    var buffer = Buffer<Item>.new(:last_wins)
+    for number in 0..200 {
+      _ = buffer.add(4096 * number, fragment, "north")
+      _ = buffer.add(4096 * number + 2048, fragment[..1], "south")
+    }
+
+    expect buffer.held_count() == 200 * 4096
+  })
+}
+
+test "small items aren't cut into more pieces when one is replaced" {
+  expect_patches_add_two_pieces(u8(1), 1)
+  expect_patches_add_two_pieces(1.0, 8)
+  expect_patches_add_two_pieces(Stereo { left: 1, right: 1 }, 4)
 }
