@@ -234,7 +234,8 @@ proved.stet also proves some rules about several calls, each for just one type o
 - If a `:reject` buffer accepts every fragment, it agrees with every number in every one of them. That's with no capacity, no length and nothing handed over.
 
 ## What's only tested
-- **Other item types** run the same code, but have no proofs of their own. That includes finding a NaN inside a tuple, a variant, a collection or a record that lends its fields, which tests/items.tests tries.
+- **Other item types** run the same code, but have no proofs of their own. That includes finding a NaN inside a tuple, a variant, a collection or a record that lends its fields, which tests/items.tests tries. tests/own_equality.tests tries records that give `parts_agree`. Nothing checks that yours matches your test for `==`.
+- **That the type of item never stops your release.** Your release proves the package's guards again for your type, and its other claims only if yours rely on them. The scripts in test/ release the programs in importers/, whose items are recursive or ignore case, and slow/release_any_item.sh tries many more types.
 - **Time and memory,** mostly with bytes as items. tests/cost.tests counts steps, to check that a small call stays cheap in a large buffer, even among many lost ranges, that a large one grows in proportion, that a lost range's size costs nothing, that a long label isn't paid for by the item, and that how large items first came matters little. tests/memory.tests runs buffers of bytes under memory limits. The figures above that are given as measurements were taken once, and nothing checks them.
 - **The wording of messages,** and a span's `size` and `has`.
 
