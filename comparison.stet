@@ -47,6 +47,7 @@ pub simd fn runs_agree<Item: Comparable>(a: [Item], b: [Item]) -> Bool {
 
   var differs = u8(0)
   for index in 0..a.size {
+    // The prover finds this for the types here, but a user's release may need it for a harder one.
     invariant if differs == 0 {
       every other in 0..index { not differ(a[other], b[other]) }
     }

@@ -441,10 +441,8 @@ fn Pieces.put_back(edit self, edit piece: Piece<Item>, start: Int, part_size: In
   while piece.end() > start {
     spec reached = piece.start + piece.items.size
 
-    invariant piece.start == old piece.start and piece.source == old piece.source
     invariant start <= reached <= end
     invariant identical(piece.items, (old piece).items[..piece.items.size])
-    invariant @item_count == old @item_count + end - reached
     invariant every position: Int {
       identical(
         @at(position),
