@@ -182,7 +182,7 @@ Memory goes by the items that are held, and not by their offsets. Each stored pi
 
 `add` takes time for its own items, a search, any pieces that it overlaps or drops, and the ranges that it reports. If items of a recursive type hold a NaN deep inside, comparing them takes time for the square of that depth. A marked fragment also takes time for the pieces that it cuts off, and under `:reject` it's compared twice. `holes` and `stretches` visit every held piece. test/large.stet prints timings. On one machine, 1 GB in 1,000-byte fragments took 0.2 s in order, and 1.2 s out of order through a 4 MiB buffer that kept dropping.
 
-Replacing or dropping part of a piece moves the rest of its items, and doesn't copy what they own. Unless they're small, it also cuts them into several pieces, so that later calls move fewer. So changing large items one at a time, in any order, takes a few times as long at most if they first came as one fragment as if they came one by one. test/large_items.stet prints timings. Those pieces have up to 32 KiB each if the items are built only from numbers, so items of up to 8 bytes aren't cut up. The package can't tell the size of any other item, such as a text, a list or a record whose fields it can't see, and leaves up to 17 pieces in place of one.
+Replacing or dropping part of a piece moves the rest of its items, and doesn't copy what they own. Unless they're small, it also cuts them into several pieces, so that later calls move fewer. So changing large items one at a time, in any order, takes a few times as long at most if they first came as one fragment as if they came one by one. test/large_items.stet prints timings. Those pieces have one item or up to 32 KiB each if the items are built only from numbers, so items of up to 8 bytes aren't cut up. The package can't tell the size of any other item, such as a text, a list or a record whose fields it can't see, and leaves up to 17 pieces in place of one. For a small record of numbers, lending its fields avoids that.
 
 A lost range takes the same time and memory whatever its size. That's up to 100 bytes, which the capacity doesn't count. Where many have been joined or filled, some of their room may not be given back. `give_up` takes time for a search, and for the pieces, lost ranges and holes inside its range, even if it has been given that range before. `holes` and `lost_ranges` visit every lost range. The other calls only pay for a search, and for the lost ranges that they fill, pass or discard.
 
@@ -235,8 +235,8 @@ proved.stet also proves some rules about several calls, each for just one type o
 
 ## What's only tested
 - **Other item types** run the same code, but have no proofs of their own. That includes finding a NaN inside a tuple, a variant, a collection or a record that lends its fields, which tests/items.tests tries. tests/own_equality.tests tries records that give `parts_agree`. Nothing checks that yours matches your test for `==`.
-- **That the type of item never stops your release.** Your release proves the package's guards again for your type, and its other claims only if yours rely on them. The scripts in test/ release the programs in importers/, whose items are recursive or ignore case, and slow/release_any_item.sh tries many more types.
-- **Time and memory,** mostly with bytes as items. tests/cost.tests counts steps, to check that a small call stays cheap in a large buffer, even among many lost ranges, that a large one grows in proportion, that a lost range's size costs nothing, that a long label isn't paid for by the item, and that how large items first came matters little. tests/memory.tests runs buffers of bytes under memory limits. The figures above that are given as measurements were taken once, and nothing checks them.
+- **That the type of item never stops your release.** Your release proves the package's guards again for your type, with the claims that they need. It only proves those about conflicts if your own claims rely on them. The scripts in test/ release the programs in importers/, whose items are recursive or ignore case, and slow/release_any_item.sh tries many more types.
+- **Time and memory,** mostly with bytes as items. tests/cost.tests counts steps, to check that a small call stays cheap in a large buffer, even among many lost ranges, that a large one grows in proportion, that a lost range's size costs nothing, that a long label isn't paid for by the item, and that how large items first came matters little. tests/memory.tests runs buffers of small items under memory limits. The figures above that are given as measurements were taken once, and nothing checks them.
 - **The wording of messages,** and a span's `size` and `has`.
 
 tests/model.tests also compares the calls with a plain version that has a slot for each position.
