@@ -1,8 +1,5 @@
-fn span(start: Int, end: Int) -> Span { Span { start, end } }
-
-fn stretch(start: Int, end: Int, source: Str) -> Stretch {
-  Stretch { span: span(start, end), source }
-}
+// Adding fragments, listing the holes and handing over. Each other subject has a file in tests/.
+import ./tests/helpers { handed, span, stretch, two_sources }
 
 test "fragments that arrive out of order are handed over in order" {
   var buffer = Buffer<u8>.new(each(Policy.all))
@@ -80,78 +77,6 @@ test "neighbors from one source are one stretch, which is handed over with its i
   expect "{buffer.stretches()}" == "[6..7 from south]"
 }
 
-// Holds "abcd" from north and "ef" from south, starting at 1.
-fn two_sources(policy: Policy) -> Buffer<u8> {
-  var buffer = Buffer<u8>.new(policy)
-  _ = buffer.add(1, "abcd", "north") catch _ { panic("nothing overlaps") }
-  _ = buffer.add(5, "ef", "south") catch _ { panic("nothing overlaps") }
-  buffer
-}
-
-test "conflicts are only where items differ, and name who was there" {
-  var buffer = two_sources(each(:first_wins, :last_wins))
-  report = buffer.add(0, "_AbCDEfg", "west")
-  expect report.conflicts
-    == [stretch(1, 2, "north"), stretch(3, 5, "north"), stretch(5, 6, "south")]
-  expect buffer.hand_over().items
-    == if buffer.policy == :first_wins { "_abcdefg" } else { "_AbCDEfg" }
-}
-
-test "a fragment that agrees is accepted under every policy" {
-  var buffer = two_sources(each(Policy.all))
-  expect buffer.add(0, "_abcdefg", "west") == Report {}
-  expect buffer.hand_over().items == "_abcdefg"
-}
-
-test "when the last wins, it takes the middle of a stretch, even where it agrees" {
-  var buffer = two_sources(:last_wins)
-  expect buffer.add(2, "bC", "west").conflicts == [stretch(3, 4, "north")]
-  expect buffer.stretches() == [
-    stretch(1, 2, "north"),
-    stretch(2, 4, "west"),
-    stretch(4, 5, "north"),
-    stretch(5, 7, "south"),
-  ]
-}
-
-test "a rejected fragment changes nothing, even where it would have filled a hole" {
-  var buffer = two_sources(:reject)
-  before = buffer
-  expect buffer.add(0, "_abcdeFgh", "west") fails :conflicts([
-    Stretch { span: Span { start: 6, end: 7 }, .. },
-  ])
-  expect buffer.stretches() == before.stretches() and buffer.holes() == before.holes()
-  expect buffer.get(6) == 'f' and buffer.end == 7
-}
-
-test "a rejection says why" {
-  expect "{Rejection.conflicts([stretch(6, 7, "south")])}"
-    == "the fragment disagrees with [6..7 from south]"
-  expect "{Rejection.out_of_range}" == "the fragment starts before 0, or ends past the largest Int"
-}
-
-test "a rejection fits on a line of a log, even if every other item conflicts" {
-  // Two readings of 16-bit samples often agree in just their high bytes.
-  var buffer = Buffer<u8>.new(:reject)
-  _ = buffer.add(0, "aa".repeat(10_000), "tape")
-  _ = buffer.add(0, "ba".repeat(10_000), "disk") catch rejection {
-    expect "{rejection}".size <= 200
-    return
-  }
-
-  panic("the fragment disagrees")
-}
-
-test "a rejection names its first three conflicts, and counts the rest" (
-  first: Stretch,
-  rest: [Stretch],
-) {
-  conflicts = [first] + rest
-  text = "{Rejection.conflicts(conflicts)}"
-  ending = text.strip_prefix("the fragment disagrees with {conflicts.first_items(3)}")
-  expect ending == if conflicts.size <= 3 { "" } else { " and {conflicts.size - 3} more" }
-}
-
 test "a NaN conflicts with a number, but not with another NaN" {
   nan = 0.0 / 0.0
   var samples = Buffer<F64>.new(:first_wins)
@@ -164,115 +89,6 @@ test "items can own memory" {
   _ = lines.add(0, ["one", "too", "three"], "draft")
   expect lines.add(1, ["two"], "proof").conflicts == [stretch(1, 2, "draft")]
   expect lines.hand_over().items.join(" ") == "one two three"
-}
-
-test "a declared length adds the last hole, and lets the sequence finish" {
-  var buffer = Buffer<u8>.new(each(Policy.all))
-  _ = buffer.add(0, "ab", "north")
-  _ = buffer.hand_over()
-  expect buffer.length() is none and not buffer.is_finished()
-  expect buffer.declare_length(4).is_empty()
-  expect buffer.length() == 4 and buffer.holes() == [span(2, 4)]
-
-  _ = buffer.add(2, "cd", "north")
-  expect buffer.holes().is_empty() and not buffer.is_finished()
-  _ = buffer.hand_over()
-  expect buffer.is_finished()
-}
-
-test "an empty sequence is finished once its length is declared" {
-  var buffer = Buffer<u8>.new(:reject)
-  _ = buffer.declare_length(0)
-  expect buffer.is_finished()
-}
-
-test "items past the length are cut off, whether they came before it or after" {
-  var buffer = two_sources(each(Policy.all))
-  expect buffer.declare_length(4) == [stretch(4, 5, "north"), stretch(5, 7, "south")]
-  expect buffer.add(0, "_abcXX", "west") == Report { past_end: 2 }
-  expect buffer.add(9, "X", "west") == Report { past_end: 1 }
-  expect buffer.hand_over().items == "_abc" and buffer.is_finished()
-  expect buffer.add(3, "XXX", "west") == Report { late: 1, past_end: 2 }
-}
-
-test "a length can't change, or take back what was handed over" {
-  var buffer = Buffer<u8>.new(:last_wins)
-  expect buffer.declare_length(-1) fails :before_front(0)
-  _ = buffer.add(0, "abc", "north")
-  _ = buffer.hand_over()
-  expect buffer.declare_length(2) fails :before_front(3)
-  expect buffer.declare_length(5).is_empty() and buffer.declare_length(5).is_empty()
-  expect buffer.declare_length(each(4, 6)) fails :already_declared(5)
-  expect "{LengthError.before_front(3)}" == "the length can't be less than 3"
-  expect "{LengthError.already_declared(5)}" == "the length was already declared as 5"
-}
-
-test "a length that's wrong in both ways is told the one that was declared" {
-  var buffer = Buffer<u8>.new(each(Policy.all))
-  _ = buffer.add(0, "abc", "north")
-  _ = buffer.hand_over()
-  _ = buffer.declare_length(5)
-  expect buffer.declare_length(each(2, -1)) fails :already_declared(5)
-}
-
-test "when space runs short, the farthest items are dropped and are holes again" {
-  var buffer = Buffer<u8>.new(each(Policy.all), capacity: 4)
-  _ = buffer.add(8, "i", "north")
-  expect buffer.add(4, "efg", "south").dropped.is_empty()
-  expect buffer.add(1, "bc", "west").dropped == [stretch(6, 7, "south"), stretch(8, 9, "north")]
-  expect buffer.held_count() == 4 and buffer.holes() == [span(0, 1), span(3, 4), span(6, 9)]
-}
-
-test "a new fragment is dropped itself if it's the farthest" {
-  var buffer = Buffer<u8>.new(each(Policy.all), capacity: 2)
-  _ = buffer.add(1, "bc", "north")
-  expect buffer.add(5, "f", "south").dropped == [stretch(5, 6, "south")]
-  expect buffer.holes() == [span(0, 1), span(3, 6)]
-}
-
-test "an overlap takes no more space" {
-  var buffer = Buffer<u8>.new(each(Policy.all), capacity: 2)
-  _ = buffer.add(1, "bc", "north")
-  expect buffer.add(1, "bc", "south") == Report {}
-}
-
-test "the smallest buffer can't be jammed by far items" {
-  var buffer = Buffer<u8>.new(each(Policy.all), capacity: 1), rebuilt = List<u8>()
-  for _ in 0..3 {
-    _ = buffer.add(9, "z", "south")
-    _ = buffer.add(0, "abc", "north")
-    rebuilt.append(buffer.hand_over().items)
-  }
-
-  expect rebuilt == "abc"
-}
-
-test "a rejected fragment pushes nothing out" {
-  var buffer = Buffer<u8>.new(:reject, capacity: 2)
-  _ = buffer.add(2, "cd", "north")
-  expect buffer.add(0, "abX", "south") fails :conflicts(_)
-  expect buffer.stretches() == [stretch(2, 4, "north")]
-}
-
-test "a conflict that crosses from one stored piece to the next is one range" {
-  var buffer = Buffer<u8>.new(:first_wins)
-  _ = buffer.add(0, "a".repeat(10_000), "north")
-  expect buffer.add(1, "b".repeat(9000), "south").conflicts == [stretch(1, 9001, "north")]
-}
-
-test "the largest capacity is as good as none" {
-  var buffer = Buffer<u8>.new(:first_wins, capacity: Int.max_value())
-  expect buffer.add(0, "ab", "north") == Report {}
-}
-
-// What a hand-over gives when all of its items are from north.
-fn handed(offset: Int, text: Str, lost: Span? = none) -> Prefix<u8> {
-  var prefix = Prefix<u8> { offset, items: copy text.bytes, stretches: [], lost }
-  if not text.is_empty() {
-    prefix.stretches.push(stretch(offset, offset + text.size, "north"))
-  }
-
-  prefix
 }
 
 test "giving up makes only the holes in a range lost, and each hand-over passes one range" {
