@@ -77,13 +77,6 @@ test "neighbors from one source are one stretch, which is handed over with its i
   expect "{buffer.stretches()}" == "[6..7 from south]"
 }
 
-test "a NaN conflicts with a number, but not with another NaN" {
-  nan = 0.0 / 0.0
-  var samples = Buffer<F64>.new(:first_wins)
-  _ = samples.add(0, [nan, nan, 1.0], "tape")
-  expect samples.add(0, [nan, 1.0, nan], "disk").conflicts == [stretch(1, 3, "tape")]
-}
-
 test "items can own memory" {
   var lines = Buffer<Text>.new(:last_wins)
   _ = lines.add(0, ["one", "too", "three"], "draft")

@@ -150,7 +150,7 @@ test "a large call takes time in proportion to the lost ranges" {
   expect steps_of(() => _ = many.lost_ranges()) <= 12 * steps_of(() => _ = few.lost_ranges())
 }
 
-test "so does joining them, whether by giving up or by patience" {
+test "joining lost ranges, by giving up or by patience, takes time in proportion to them" {
   var few = striped(1000), many = striped(8000)
   _ = (few.add(few.end - 1, "a", "north"), many.add(many.end - 1, "a", "north"))
   expect steps_of_giving_up(many, 0, many.end) <= 12 * steps_of_giving_up(few, 0, few.end)
@@ -254,11 +254,11 @@ test "how items first came matters little, if they own much memory" {
   expect_arrival_matters_little(("a".repeat(block_size), List.filled(block_size, u8(1))))
 }
 
-test "nor if they're large themselves" {
+test "how items first came matters little, if they're large themselves" {
   expect_arrival_matters_little((1, Payload.full([1; block_size]), Box.of(1.0)))
 }
 
-test "nor if they're large records, whether or not their fields can be seen" {
+test "how large records first came matters little, whether or not their fields can be seen" {
   match each(0..3) {
     0 => expect_arrival_matters_little(OpenBlock { bytes: [1; block_size] })
     1 => expect_arrival_matters_little(HiddenBlock { bytes: [1; block_size] })

@@ -1,5 +1,7 @@
 // What the tests of several subjects share.
-import fragments { Buffer, Policy, Prefix, Span, Stretch }
+import fragments { Buffer, Comparable, Policy, Prefix, Span, Stretch }
+
+pub const nan = 0.0 / 0.0
 
 pub fn span(start: Int, end: Int) -> Span { Span { start, end } }
 
@@ -23,4 +25,20 @@ pub fn handed(offset: Int, text: Str, lost: Span? = none) -> Prefix<u8> {
   }
 
   prefix
+}
+
+// Whether the second item is said to conflict with the first. If it is, the report has to name the
+// first, and `:reject` has to reject it. If it isn't, `:reject` has to accept it.
+pub fn conflicts<Item: Comparable + Copy + Owned>(held: Item, offered: Item) -> Bool {
+  var lenient = Buffer<Item>.new(:first_wins), strict = Buffer<Item>.new(:reject)
+  _ = (lenient.add(0, [held], "tape"), strict.add(0, [held], "tape"))
+  reported = lenient.add(0, [offered], "disk").conflicts
+  if reported.is_empty() {
+    expect strict.add(0, [offered], "disk").conflicts.is_empty()
+    return false
+  }
+
+  expect reported == [stretch(0, 1, "tape")]
+  expect strict.add(0, [offered], "disk") fails :conflicts(found) and found == reported
+  true
 }

@@ -1,25 +1,24 @@
-// Which items conflict, for each kind of type that an item can have.
+// Which items conflict, for each kind of type that an item can have. Records that have their own
+// test for `==` are in own_equality.tests.
 import fragments { Buffer, Comparable, Policy, Span, Stretch }
 import half { F16 }
 import json { Json }
 import sorted { SortedMap }
-
-const nan = 0.0 / 0.0
+import ./helpers { conflicts, nan, stretch }
 
 data Sample { left: F64, right: F64 }
-
-// Whether the second item is said to conflict with the first.
-fn conflicts<Item: Comparable + Copy + Owned>(held: Item, offered: Item) -> Bool {
-  var buffer = Buffer<Item>.new(:first_wins)
-  _ = buffer.add(0, [held], "tape")
-  not buffer.add(0, [offered], "disk").conflicts.is_empty()
-}
 
 // Each item agrees with a copy of itself, and conflicts with all of the others.
 fn expect_all_differ<Item: Comparable + Copy + Owned>(items: [Item]) {
   for i, held in items {
     for j, offered in items { expect conflicts(held, offered) == (i != j) }
   }
+}
+
+test "a NaN conflicts with a number, but not with another NaN" {
+  var samples = Buffer<F64>.new(:first_wins)
+  _ = samples.add(0, [nan, nan, 1.0], "tape")
+  expect samples.add(0, [nan, 1.0, nan], "disk").conflicts == [stretch(1, 3, "tape")]
 }
 
 test "a NaN doesn't hide a difference in the rest of a record" {
@@ -62,14 +61,14 @@ test "records of two floats conflict exactly if one of their fields differs" {
   }
 }
 
-type Reading = missing | level(F64, Text) | peak(F64, Text)
+type Signal = missing | level(F64, Text) | peak(F64, Text)
 type Volts = distinct F64
 type Pair = List<F64> where it.size == 2
 data Tree { value: F64, children: List<Tree> }
 
 test "a NaN is found inside tuples, variants and optionals" {
   expect_all_differ([(nan, 1), (nan, 2), (1.0, 1)])
-  expect_all_differ<Reading>([:missing, :level(nan, "a"), :level(nan, "b"), :peak(nan, "a")])
+  expect_all_differ<Signal>([:missing, :level(nan, "a"), :level(nan, "b"), :peak(nan, "a")])
   expect_all_differ<F64?>([none, nan, 1.0])
   expect_all_differ<[F32; 2]>([[F32(nan), 1.0], [F32(nan), 2.0], [1.0, F32(nan)]])
 }
@@ -221,7 +220,7 @@ test "a record whose JSON skips a field is treated as one with private fields" {
   expect conflicts(held, Skipping { left: nan, right: each(0.25, 0.75) })
 }
 
-test "if that record lends its fields, the skipped one is compared too" {
+test "a field that JSON skips is compared too, if its record lends its fields" {
   samples = [SkippingLent { left: nan, right: 0.25 }]
   var buffer = Buffer<SkippingLent>.new(:reject)
   _ = buffer.add(0, samples, "tape")
@@ -230,35 +229,6 @@ test "if that record lends its fields, the skipped one is compared too" {
   expect buffer.add(0, [SkippingLent { left: nan, right: 0.75 }], "disk") fails :conflicts([
     Stretch { span: Span { start: 0, end: 1 }, source: "tape" },
   ])
-}
-
-type Name { text: Text }
-
-Name is Equal {
-  fn equals(self, other: Self) -> Bool { @text.lower_ascii() == other.text.lower_ascii() }
-}
-
-test "a type's own test for == is used, even beside a NaN" {
-  expect not conflicts(Name { text: "ann" }, Name { text: "Ann" })
-  expect not conflicts((nan, Name { text: "ann" }), (nan, Name { text: "Ann" }))
-  expect conflicts((nan, Name { text: "ann" }), (nan, Name { text: "Bo" }))
-}
-
-// Only its value counts, so it lends only that.
-type Cached { value: F64, hits: Int = 0 }
-
-Cached is Equal {
-  fn equals(self, other: Self) -> Bool { @value == other.value }
-}
-
-pub Cached is Comparable {
-  may read
-  skip hits
-}
-
-test "a field that's skipped isn't compared beside a NaN" {
-  expect not conflicts(Cached { value: nan, hits: 1 }, Cached { value: nan, hits: 2 })
-  expect conflicts(Cached { value: nan }, Cached { value: 1.0 })
 }
 
 test "16-bit floats are compared by their bits, as their == does" {
@@ -273,25 +243,4 @@ test "types that have no floats need nothing but ==" {
   expect_all_differ<Usd>([1.25, 1.26])
   expect_all_differ([Set.of([1]), Set.of([1, 2])])
   expect_all_differ([Span { start: 0, end: 1 }, Span { start: 0, end: 2 }])
-}
-
-// Texts are cut into parts when their piece is trimmed, and bytes aren't.
-type Offset = Int where 0 <= it <= 200
-type Count = Int where 1 <= it <= 200
-
-test "items that are cut into parts end up where bytes do" (
-  capacity: Count?,
-  fragments: List<(Offset, Count, Bool)>,
-) {
-  var bytes = Buffer<u8>.new(:last_wins, capacity), texts = Buffer<Text>.new(:last_wins, capacity)
-  for number, (offset, count, is_single) in fragments {
-    items = List.filled_by(if is_single { 1 } else { count }, at => u8((number + at) % 251))
-    expect texts.add(offset, items.map(item => "{item}"), "{number}")
-      == bytes.add(offset, items, "{number}")
-  }
-
-  expect texts.stretches() == bytes.stretches()
-  for position in 0..400 {
-    expect texts.get(position) == bytes.get(position).map(item => "{item}")
-  }
 }

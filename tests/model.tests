@@ -278,7 +278,7 @@ test "any calls give the plain version's answers" (
   }
 }
 
-test "so do all runs of three fragments over four positions" {
+test "all runs of three fragments over four positions give the plain version's answers" {
   var fragments = List<(Int, List<u8>)>()
   for offset in 0..4 {
     for size in 1..=4 - offset {
@@ -301,7 +301,7 @@ test "so do all runs of three fragments over four positions" {
   }
 }
 
-test "so do fragments that are too long to be stored in one piece" {
+test "fragments that are too long for one piece give the plain version's answers" {
   var pair = Pair.new(each(Policy.all), each(none, 15_000)), rng = random.new(each(1, 2))
   for _ in 0..20 {
     offset = max(0, pair.model.front + rng.below(24_000) - 4000)
@@ -317,7 +317,7 @@ test "so do fragments that are too long to be stored in one piece" {
 
 // Random calls seldom give up on much before they've fixed a short length, so these runs are long,
 // and stay just ahead of the front.
-test "so do long runs that keep giving up" {
+test "long runs that keep giving up give the plain version's answers" {
   var pair = Pair.new(each(Policy.all), each(none, 6)), rng = random.new(each(1, 2, 3))
   for step in 0..400 {
     start = max(0, pair.model.front + rng.below(24) - 2)
@@ -339,7 +339,7 @@ test "so do long runs that keep giving up" {
 
 // Only the first marked fragment that's accepted can cut anything off, and a random run has one at
 // most. So this tries every short one on a buffer that has passed, held and lost some positions.
-test "so does every marked fragment in a busy buffer, sent twice" {
+test "every marked fragment in a busy buffer, sent twice, gives the plain version's answers" {
   var busy = Pair.new(each(Policy.all), each(none, 4))
   busy.add(0, "aa", "north")
   busy.hand_over()

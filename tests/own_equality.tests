@@ -1,7 +1,37 @@
-// Records that have their own test for `==`, and say how they compare when they hold a NaN.
-import fragments { Buffer, Comparable, Span, Stretch, agree }
+// Which records conflict, if they have their own test for `==`.
+import fragments { Comparable, agree }
+import ./helpers { conflicts, nan }
 
-const nan = 0.0 / 0.0
+type Name { text: Text }
+
+Name is Equal {
+  fn equals(self, other: Self) -> Bool { @text.lower_ascii() == other.text.lower_ascii() }
+}
+
+test "a type's own test for == is used, even beside a NaN" {
+  expect not conflicts(Name { text: "ann" }, Name { text: "Ann" })
+  expect not conflicts((nan, Name { text: "ann" }), (nan, Name { text: "Ann" }))
+  expect conflicts((nan, Name { text: "ann" }), (nan, Name { text: "Bo" }))
+}
+
+// Only its value counts, so it lends only that.
+type Cached { value: F64, hits: Int = 0 }
+
+Cached is Equal {
+  fn equals(self, other: Self) -> Bool { @value == other.value }
+}
+
+pub Cached is Comparable {
+  may read
+  skip hits
+}
+
+test "a field that's skipped isn't compared beside a NaN" {
+  expect not conflicts(Cached { value: nan, hits: 1 }, Cached { value: nan, hits: 2 })
+  expect conflicts(Cached { value: nan }, Cached { value: 1.0 })
+}
+
+// The records below give `parts_agree`, to say how they compare when they hold a NaN.
 
 // Its test is looser than its fields.
 type Reading { unit: Text, value: F64 }
@@ -33,26 +63,17 @@ pub Row is Comparable {
   }
 }
 
-fn with_tape() -> List<Stretch> {
-  [Stretch { span: Span { start: 0, end: 1 }, source: "tape" }]
-}
-
 test "a reading's unit is compared without its case, even beside a NaN" {
-  var buffer = Buffer<Reading>.new(:reject)
-  _ = buffer.add(0, [Reading { unit: "Hz", value: nan }], "tape")
-  expect buffer.add(0, [Reading { unit: "HZ", value: nan }], "disk").conflicts.is_empty()
-  for reading in [Reading { unit: "volts", value: nan }, Reading { unit: "Hz", value: 1.0 }] {
-    expect buffer.add(0, [reading], "disk") fails :conflicts(found) and found == with_tape()
-  }
+  held = Reading { unit: "Hz", value: nan }
+  expect not conflicts(held, Reading { unit: "HZ", value: nan })
+  expect conflicts(held, Reading { unit: "volts", value: nan })
+  expect conflicts(held, Reading { unit: "Hz", value: 1.0 })
 }
 
 test "the order of a row's columns counts, even beside a NaN" {
   row = Row { columns: Map.of_pairs([("a", nan), ("b", 1.0)]) }
-  reordered = Row { columns: Map.of_pairs([("b", 1.0), ("a", nan)]) }
-  var buffer = Buffer<Row>.new(:reject)
-  _ = buffer.add(0, [row], "tape")
-  expect buffer.add(0, [row], "disk").conflicts.is_empty()
-  expect buffer.add(0, [reordered], "disk") fails :conflicts(found) and found == with_tape()
+  expect not conflicts(row, row)
+  expect conflicts(row, Row { columns: Map.of_pairs([("b", 1.0), ("a", nan)]) })
 }
 
 // Equal rings can have their floats in different slots.
@@ -107,10 +128,7 @@ fn expect_nans_act_as_numbers<Item: Comparable + Copy + Owned>(
   offered: Recipe,
   make: fn(Recipe, F64) -> Item,
 ) {
-  var buffer = Buffer<Item>.new(:first_wins)
-  _ = buffer.add(0, [make(held, nan)], "tape")
-  conflicts = buffer.add(0, [make(offered, nan)], "disk").conflicts
-  expect conflicts.is_empty() == (make(held, 9.0) == make(offered, 9.0))
+  expect conflicts(make(held, nan), make(offered, nan)) == (make(held, 9.0) != make(offered, 9.0))
 }
 
 data Station { readings: Map<Int, Reading>, row: Row?, rings: List<Ring> }
