@@ -1,6 +1,6 @@
 // What's dropped when space runs short.
 import fragments { Buffer, Policy, Report }
-import ./helpers { span, stretch }
+import ./helpers { handed, span, stretch }
 
 test "when space runs short, the farthest items are dropped and are holes again" {
   var buffer = Buffer<u8>.new(each(Policy.all), capacity: 4)
@@ -15,6 +15,35 @@ test "a new fragment is dropped itself if it's the farthest" {
   _ = buffer.add(1, "bc", "north")
   expect buffer.add(5, "f", "south").dropped == [stretch(5, 6, "south")]
   expect buffer.holes() == [span(0, 1), span(3, 6)]
+}
+
+test "a fragment that's larger than the capacity is partly dropped, though nothing is missing" {
+  var buffer = Buffer<u8>.new(:first_wins, capacity: 4)
+  expect buffer.add(0, "abcdef", "north") == Report { dropped: [stretch(4, 6, "north")] }
+  expect buffer.hand_over() == handed(0, "abcd") and buffer.holes() == [span(4, 6)]
+}
+
+test "a conflict is reported even if the same call drops its position" {
+  var buffer = Buffer<u8>.new(each(:first_wins, :last_wins), capacity: 2)
+  _ = buffer.add(2, "cd", "north")
+  winner = if buffer.policy == :first_wins { "north" } else { "south" }
+  expect buffer.add(0, "abXd", "south")
+    == Report { conflicts: [stretch(2, 3, "north")], dropped: [stretch(2, 4, winner)] }
+
+  prefix = buffer.hand_over()
+  expect prefix.items == "ab" and prefix.stretches == [stretch(0, 2, "south")]
+  expect buffer.holes() == [span(2, 4)]
+}
+
+test "what was dropped is forgotten, so nothing conflicts with it" {
+  var buffer = Buffer<u8>.new(:reject, capacity: 2)
+  _ = buffer.add(2, "cd", "north")
+  expect buffer.add(0, "ab", "north").dropped == [stretch(2, 4, "north")]
+  expect buffer.hand_over() == handed(0, "ab")
+  expect buffer.add(2, "XY", "south") == Report {}
+
+  prefix = buffer.hand_over()
+  expect prefix.items == "XY" and prefix.stretches == [stretch(2, 4, "south")]
 }
 
 test "an overlap takes no more space" {

@@ -119,3 +119,20 @@ test "patience changes nothing while the front has an item, or too few are held"
   expect buffer.hand_over(patience: each(2, Int.max_value())) == handed(3, "", lost: span(1, 3))
   expect buffer.holes() == [span(3, 5)]
 }
+
+test "a patience that's above the capacity never runs out" {
+  var buffer = Buffer<u8>.new(:first_wins, capacity: 4)
+  expect buffer.add(1, "bcdef", "north").dropped == [stretch(5, 6, "north")]
+  expect buffer.hand_over(patience: 5) == handed(0, "") and buffer.front == 0
+  expect buffer.hand_over(patience: 4) == handed(1, "bcde", lost: span(0, 1))
+  expect buffer.holes() == [span(5, 6)]
+}
+
+test "patience passes everything before a stray fragment that lies inside the length" {
+  var buffer = Buffer<u8>.new(:first_wins)
+  _ = buffer.declare_length(1000)
+  _ = buffer.add(996, "zzzz", "north")
+  expect buffer.hand_over(patience: 4) == handed(996, "zzzz", lost: span(0, 996))
+  expect buffer.is_finished()
+  expect buffer.add(0, "ab", "north") == Report { late: 2 }
+}

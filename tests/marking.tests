@@ -63,6 +63,17 @@ test "an empty marked fragment's offset is the length, which can't change" {
   expect buffer.length() == 7 and buffer.holes() == [span(0, 7)]
 }
 
+test "the first marked fragment that's accepted decides the length, even if it's wrong" {
+  var buffer = Buffer<u8>.new(:reject)
+  _ = buffer.add(0, "hello world", "north")
+  expect buffer.add_flagged(0, "he", "south", is_last: true)
+    == Report { cut_off: [stretch(2, 11, "north")] }
+  expect buffer.add_flagged(6, "world", "north", is_last: true) fails LengthError.already_declared(
+    2
+  )
+  expect buffer.hand_over() == handed(0, "he") and buffer.is_finished()
+}
+
 test "a marked fragment can't take back what was handed over" {
   var buffer = Buffer<u8>.new(:first_wins)
   _ = buffer.add(0, "abc", "north")

@@ -1,6 +1,6 @@
 // Which records conflict, if they have their own test for `==`.
-import fragments { Comparable, agree }
-import ./helpers { conflicts, nan }
+import fragments { Buffer, Comparable, agree }
+import ./helpers { conflicts, nan, stretch }
 
 type Name { text: Text }
 
@@ -29,6 +29,28 @@ pub Cached is Comparable {
 test "a field that's skipped isn't compared beside a NaN" {
   expect not conflicts(Cached { value: nan, hits: 1 }, Cached { value: nan, hits: 2 })
   expect conflicts(Cached { value: nan }, Cached { value: 1.0 })
+}
+
+// Its test ignores the unit's case, but its line only lends its fields.
+type LentReading { unit: Text, value: F64 }
+
+LentReading is Equal {
+  fn equals(self, other: Self) -> Bool {
+    @unit.lower_ascii() == other.unit.lower_ascii() and @value == other.value
+  }
+}
+
+pub LentReading is Comparable { may read }
+
+fn lent_readings(unit: Str) -> List<LentReading> {
+  [LentReading { unit, value: nan }, LentReading { unit, value: 1.0 }]
+}
+
+test "a record that only lends its fields is compared by them where it holds a NaN" {
+  var buffer = Buffer<LentReading>.new(:first_wins)
+  _ = buffer.add(0, lent_readings("Hz"), "tape")
+  expect buffer.add(0, lent_readings("Hz"), "disk").conflicts.is_empty()
+  expect buffer.add(0, lent_readings("HZ"), "disk").conflicts == [stretch(0, 1, "tape")]
 }
 
 // The records below give `parts_agree`, to say how they compare when they hold a NaN.
