@@ -267,14 +267,13 @@ pub fn Buffer.add(edit self, offset: Int, items: [Item], source: Str) -> Report 
   usable = items[late..items.size - past_end]
   span = Span { start, end: start + usable.size }
   conflicts = @pieces.differences(start, usable)
+  if @policy == :reject and not conflicts.is_empty() { fail :conflicts(conflicts) }
 
   match @policy {
-    :first_wins => {}
-    :last_wins => @pieces.erase(span, fragment_size: usable.size)
-    :reject => if not conflicts.is_empty() { fail :conflicts(conflicts) }
+    :first_wins | :reject => @pieces.fill(start, usable, source)
+    :last_wins => @pieces.overwrite(start, usable, source)
   }
 
-  @pieces.fill(start, usable, source)
   @lost.erase(span)
   if not usable.is_empty() { @end = max(@end, span.end) }
   dropped = if @capacity is some(capacity) { @pieces.keep_nearest(capacity) } else { [] }

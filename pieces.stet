@@ -1,25 +1,13 @@
 // A sparse sequence: items at some positions, and nothing at the others. It knows nothing about
 // policies, or about what has been handed over.
 
-part proofs/pieces
+part cutting, proofs/pieces
 
 import sorted { Entry, Iter, SortedMap }
 import ./comparison { Comparable, agree, differ, runs_agree }
 import ./spans {
   Span, Stretch, add_stretch, are_apart, are_joined, covers, end_by, is_before, source_in,
 }
-
-// A longer fragment is stored as several pieces. Trimming a piece moves what's left of it, so this
-// bounds the cost of a small change to a large fragment.
-const max_piece_size = 4096
-
-// Items may be large, so what's left is also cut into parts, which later trims move less of. A part
-// has up to this many bytes, which is a whole piece of 8-byte numbers.
-const max_part_bytes = 32 << 10
-
-// If the items' size isn't known, a piece is cut into this many parts. So calls that each change
-// one item move any other three times at most.
-const parts_per_piece = 16
 
 // Consecutive items from one source.
 pub data Piece<Item: Copy + Owned> { start: Int, items: List<Item>, source: Text }
@@ -29,16 +17,6 @@ pub fn Piece.end(self) -> Int { @start + @items.size }
 
 pub fn Piece.span(self) -> Span { Span { start: @start, end: @end() } }
 
-// The most items in each part that a trim leaves. A call that copies in a fragment can afford to
-// move as many items as that has.
-fn Piece.part_size<Item: Comparable + Copy + Owned>(self, fragment_size: Size) -> Int {
-  claim result >= 1
-
-  if Item.footprint is some(bytes) { return max(1, max_part_bytes / max(1, bytes)) }
-
-  max(max(1, fragment_size), @items.size.ceil_div(parts_per_piece))
-}
-
 pub type Pieces<Item: Comparable + Copy + Owned> {
   // Keyed by end, so that one search finds the piece that's at a position, or else the next one.
   by_end: SortedMap<Int, Piece<Item>>,
@@ -46,8 +24,7 @@ pub type Pieces<Item: Comparable + Copy + Owned> {
 }
   claim @by_end.is_valid() and are_sound(@by_end.entries())
   claim @item_count == count_among(@by_end.entries(), 0, Int.max_value())
-  // This is the size that README.md promises, so it doesn't name `max_piece_size`.
-  claim every entry in @by_end.entries() { entry.value.items.size <= 4096 }
+  claim every entry in @by_end.entries() { entry.value.is_small_enough() }
 
 pub fn Pieces.new() -> Pieces<Item> {
   claim result.item_count == 0 and every position: Int { result.at(position) is none }
@@ -250,29 +227,15 @@ pub fn Pieces.fill(edit self, start: Int, items: [Item], source: Str) {
   }
 }
 
-// Removes the items in a span. `fragment_size` is how many items will be stored there, if any.
-pub fn Pieces.erase(edit self, span: Span, fragment_size: Size = 0) {
+// Stores all of the items, in place of any that are at their positions.
+pub fn Pieces.overwrite(edit self, start: Int, items: [Item], source: Str) {
+  require 0 <= start <= Int.max_value() - items.size
   claim every position: Int {
-    identical(@at(position), if span.has(position) { none } else { (old self).at(position) })
+    identical(@at(position), slot_of(start, items, source, position) else (old self).at(position))
   }
 
-  if span.start >= span.end { return }
-
-  while @first_ending_after(span.start) is some(next) and next.start < span.end {
-    invariant every position: Int {
-      span.has(position) or identical(@at(position), (old self).at(position))
-    }
-
-    decreases @item_count
-
-    var piece = @remove(next.end())
-    part_size = piece.part_size(fragment_size)
-    if piece.end() > span.end { @put_back(edit piece, span.end, part_size) }
-    if piece.start < span.start {
-      piece.items.truncate(span.start - piece.start)
-      @put_back(edit piece, piece.start, part_size)
-    }
-  }
+  @erase(Span { start, end: start + items.size }, :overwritten)
+  @write(start, items, source)
 }
 
 // Removes the items from a position on, and says which there were.
@@ -291,7 +254,7 @@ pub fn Pieces.truncate(edit self, start: Int) -> List<Stretch> {
   claim @item_count == old @item_count - (old self).count_in(start, Int.max_value())
 
   removed = @stretches_from(start)
-  @erase(Span { start, end: Int.max_value() })
+  @erase(Span { start, end: Int.max_value() }, :left_empty)
   removed
 }
 
@@ -393,73 +356,8 @@ fn Pieces.start_of_farthest(self, count: Int) -> Int {
   panic("there are that many items")
 }
 
-// Stores items at positions that are empty.
-fn Pieces.write(edit self, start: Int, items: [Item], source: Str) {
-  require 0 <= start <= Int.max_value() - items.size
-  proved require every position in start..start + items.size { @at(position) is none }
-  claim every position: Int {
-    identical(@at(position), slot_of(start, items, source, position) else (old self).at(position))
-  }
-
-  var done = 0
-  while done < items.size {
-    invariant every position: Int {
-      identical(
-        @at(position),
-        if start <= position < start + done {
-          slot_of(start, items, source, position)
-        } else {
-          (old self).at(position)
-        },
-      )
-    }
-
-    size = min(max_piece_size, items.size - done)
-    @insert(Piece { start: start + done, items: items[done..done + size], source })
-    done += size
-  }
-}
-
-// Moves the items from a position on out of a piece that was removed, and stores them in parts.
-// Each part gets a new list, since one that was only truncated would keep all its memory.
-fn Pieces.put_back(edit self, edit piece: Piece<Item>, start: Int, part_size: Int) {
-  spec end = old piece.start + old piece.items.size
-
-  require piece.start <= start <= piece.end(), part_size >= 1
-  proved require piece.items.size <= 4096
-  proved require every position in start..end { @at(position) is none }
-  claim @item_count == old @item_count + end - start
-  claim piece.start == old piece.start and piece.source == old piece.source
-  claim identical(piece.items, (old piece).items[..start - piece.start])
-  claim every position: Int {
-    identical(
-      @at(position),
-      if start <= position < end { (old piece).at(position) } else { (old self).at(position) },
-    )
-  }
-
-  while piece.end() > start {
-    spec reached = piece.start + piece.items.size
-
-    invariant start <= reached <= end
-    invariant identical(piece.items, (old piece).items[..piece.items.size])
-    invariant every position: Int {
-      identical(
-        @at(position),
-        if reached <= position < end { (old piece).at(position) } else { (old self).at(position) },
-      )
-    }
-
-    decreases piece.items.size
-
-    part_start = max(start, piece.end() - part_size)
-    items = piece.items.split_off(part_start - piece.start)
-    @insert(Piece { start: part_start, items, source: piece.source })
-  }
-}
-
 fn Pieces.insert(edit self, take piece: Piece<Item>) {
-  proved require 0 < piece.items.size <= 4096
+  proved require piece.items.size > 0 and piece.is_small_enough()
   proved require every position in piece.start..piece.start + piece.items.size {
     @at(position) is none
   }
