@@ -5,7 +5,7 @@ pub module
 
 must only panic explicitly
 
-import ./comparison
+import ./item_types
 import ./pieces { Pieces, conflict, slot_of }
 import ./span_set { SpanSet }
 import ./spans { add_stretch, are_apart, are_joined, covers, end_by, is_before, source_in }
@@ -21,11 +21,11 @@ pub type Stretch = spans.Stretch
 // are compared part by part. To allow that for a record that has private fields, or skips a field
 // for another trait, write `pub T is Comparable { may read }` in its module, or else such items
 // always conflict. A record with its own test for `==` can give `parts_agree` in that line.
-pub trait Comparable = comparison.Comparable
+pub trait Comparable = item_types.Comparable
 
 // Whether two values are equal, apart from NaNs that they both have in the same places. Items
 // conflict unless they agree. Use it in your own `parts_agree`, for each part that may hold a NaN.
-pub fn agree<T: Comparable>(a: T, b: T) -> Bool { comparison.agree(a, b) }
+pub fn agree<T: Comparable>(a: T, b: T) -> Bool { item_types.agree(a, b) }
 
 // What to do where a fragment overlaps items that the buffer holds.
 pub type Policy =

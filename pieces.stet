@@ -4,7 +4,7 @@
 part cutting, proofs/pieces
 
 import sorted { Entry, Iter, SortedMap }
-import ./comparison { Comparable, agree, differ, runs_agree }
+import ./item_types { Comparable, agree, differ, runs_agree }
 import ./spans {
   Span, Stretch, add_stretch, are_apart, are_joined, covers, end_by, is_before, source_in,
 }

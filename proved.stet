@@ -1,6 +1,6 @@
 // Claims about several calls, worded from the side of someone who is waiting for their data. They
 // don't mention how the buffer decides anything. Users of the package can't import this file.
-import ./comparison { differ }
+import ./item_types { differ }
 import ./fragments { Buffer, Capacity, Comparable, Patience, Policy, Prefix, Report, Span, agree }
 import ./spans { source_in }
 
