@@ -215,50 +215,19 @@ pub fn Buffer.stretches(self) -> List<Stretch> {
 // A lost position takes an item as a hole does, and is no longer lost even if that item is dropped.
 pub fn Buffer.add(edit self, offset: Int, items: [Item], source: Str) -> Report fails Rejection {
   spec before = old self
-  spec is_in_range = offset >= 0 and offset + items.size <= Int.max_value()
-  spec disagrees = any position in offset..offset + items.size {
-    conflict(before.at(position), offset, items, position) is not none
-  }
 
   claim terminates
-  claim succeeds == (is_in_range and not (before.policy == :reject and disagrees))
+  claim succeeds == before.accepts(offset, items)
   claim if fails { identical(self, before) }
-  claim (fails :out_of_range) == not is_in_range
+  claim (fails :out_of_range) == not is_in_range(offset, items.size)
   claim if fails :conflicts(found) { before.has_conflicts(offset, items, found) }
   claim if succeeds { before.has_conflicts(offset, items, result.conflicts) }
+  claim if succeeds { @has_stored(before, offset, items, source, result.dropped) }
+  claim if succeeds { @has_accounted_for(before, offset, items.size, result) }
 
-  // Up to the first item that's dropped, the buffer holds what the policy chose. From there on it
-  // holds nothing, and the report lists all that it would have held.
-  claim if succeeds {
-    are_joined(result.dropped) and every position: Int {
-      chosen = before.choice(slot_of(offset, items, source, position), position)
-      if is_before(position, result.dropped) {
-        identical(@at(position), chosen) and source_in(result.dropped, position) is none
-      } else {
-        @at(position) is none and source_in(result.dropped, position) == chosen?.source
-      }
-    }
-  }
-
-  claim if succeeds {
-    every position: Int {
-      @is_lost(position)
-        == (before.is_lost(position) and not offset <= position < offset + items.size)
-    }
-  }
-
-  claim if succeeds { result.dropped.is_empty() or @capacity == @held_count() }
-  claim if succeeds { result.cut_off.is_empty() }
-  claim if succeeds {
-    result.late == max(0, min(offset + items.size, @front) - offset)
-      and result.past_end
-        == if @is_end_declared { max(0, offset + items.size - max(offset, @end)) } else { 0 }
-  }
-
+  // It leaves the length alone.
   claim @front == before.front and @is_end_declared == before.is_end_declared
-  claim if succeeds and not @is_end_declared {
-    @end == if items.is_empty() { before.end } else { max(before.end, offset + items.size) }
-  }
+  claim if succeeds { result.cut_off.is_empty() }
 
   end = end_of(offset, items.size)
   late = (@front - offset).clamp(0, items.size)
@@ -294,34 +263,20 @@ pub fn Buffer.add_flagged(
 ) -> Report fails Rejection | LengthError {
   spec before = old self
   spec end = offset + items.size
-  spec is_in_range = offset >= 0 and end <= Int.max_value()
-  spec is_other_length = is_last and (before.length() else end) != end
-  spec is_before_front = is_last and end < before.front
-  spec disagrees = any position in offset..end {
-    conflict(before.at(position), offset, items, position) is not none
-  }
+  spec gives_length = is_last and is_in_range(offset, items.size)
+  spec is_other_length = gives_length and (before.length() else end) != end
+  spec is_before_front = gives_length and not is_other_length and end < before.front
 
-  claim terminates
-  claim succeeds
-    == (is_in_range
-      and not is_other_length
-      and not is_before_front
-      and not (before.policy == :reject and disagrees))
-  claim if fails { identical(self, before) }
-  claim (fails Rejection.out_of_range) == not is_in_range
-  claim (fails LengthError.already_declared(_)) == (is_in_range and is_other_length)
-  claim (fails LengthError.before_front(_))
-    == (is_in_range and not is_other_length and is_before_front)
+  // Marking adds two reasons to fail.
+  claim succeeds == (before.accepts(offset, items) and not is_other_length and not is_before_front)
+  claim (fails LengthError.already_declared(_)) == is_other_length
+  claim (fails LengthError.before_front(_)) == is_before_front
   claim if fails LengthError.already_declared(earlier) { before.length() == earlier }
   claim if fails LengthError.before_front(front) { front == before.front }
-  claim if fails Rejection.conflicts(found) { before.has_conflicts(offset, items, found) }
-  claim if succeeds { before.has_conflicts(offset, items, result.conflicts) }
 
-  claim if succeeds and is_last { @length() == end }
-  claim if succeeds and not is_last {
-    @length() == before.length()
-      and (@is_end_declared
-        or @end == if items.is_empty() { before.end } else { max(before.end, end) })
+  // It also sets the length, and cuts off what was held past that.
+  claim if succeeds {
+    @length() == if is_last { some(end) } else { before.length() }
   }
 
   claim if succeeds {
@@ -331,35 +286,14 @@ pub fn Buffer.add_flagged(
     }
   }
 
-  // The rest is what `add` claims, except that nothing is left past a marked fragment.
-  claim if succeeds {
-    are_joined(result.dropped) and every position: Int {
-      chosen = if is_last and position >= end {
-        none
-      } else {
-        before.choice(slot_of(offset, items, source, position), position)
-      }
-
-      if is_before(position, result.dropped) {
-        identical(@at(position), chosen) and source_in(result.dropped, position) is none
-      } else {
-        @at(position) is none and source_in(result.dropped, position) == chosen?.source
-      }
-    }
-  }
-
-  claim if succeeds {
-    every position: Int {
-      @is_lost(position)
-        == (before.is_lost(position) and (position < offset or (position >= end and not is_last)))
-    }
-  }
-
-  claim if succeeds { result.dropped.is_empty() or @capacity == @held_count() }
-  claim if succeeds {
-    result.late == max(0, min(end, @front) - offset)
-      and result.past_end == if @is_end_declared { max(0, end - max(offset, @end)) } else { 0 }
-  }
+  // The rest is just what `add` claims.
+  claim terminates
+  claim if fails { identical(self, before) }
+  claim (fails Rejection.out_of_range) == not is_in_range(offset, items.size)
+  claim if fails Rejection.conflicts(found) { before.has_conflicts(offset, items, found) }
+  claim if succeeds { before.has_conflicts(offset, items, result.conflicts) }
+  claim if succeeds { @has_stored(before, offset, items, source, result.dropped) }
+  claim if succeeds { @has_accounted_for(before, offset, items.size, result) }
 
   if not is_last { return @add(offset, items, source) }
 
@@ -548,10 +482,74 @@ pub spec fn Buffer.is_in_hole(self, position: Int) -> Bool {
   @front <= position < @end and @at(position) is none and not @is_lost(position)
 }
 
-// What belongs at a position once a fragment has been accepted, given room for it.
-spec fn Buffer.choice(self, offered: Slot<Item>?, position: Int) -> Slot<Item>? {
-  if position < @front or (@is_end_declared and position >= @end) { return none }
+spec fn is_in_range(offset: Int, size: Int) -> Bool {
+  offset >= 0 and offset + size <= Int.max_value()
+}
 
+// Whether a fragment is accepted, leaving aside any length that it gives.
+spec fn Buffer.accepts(self, offset: Int, items: [Item]) -> Bool {
+  disagrees = any position in offset..offset + items.size {
+    conflict(@at(position), offset, items, position) is not none
+  }
+
+  is_in_range(offset, items.size) and not (@policy == :reject and disagrees)
+}
+
+// In the next two, self is the buffer once it has accepted a fragment. They go by the length that
+// it has then, so they're the same whether or not the fragment was marked.
+
+// Up to the first item that's dropped, the buffer holds what the policy chose. From there on it
+// holds nothing, and `dropped` lists all that it would have held. It only drops to its capacity.
+spec fn Buffer.has_stored(
+  self,
+  before: Buffer<Item>,
+  offset: Int,
+  items: [Item],
+  source: Str,
+  dropped: [Stretch],
+) -> Bool {
+  (dropped.is_empty() or @capacity == @held_count())
+    and are_joined(dropped)
+    and every position: Int {
+      chosen = if position < @front or @is_past_length(position) {
+        none
+      } else {
+        before.choice(slot_of(offset, items, source, position), position)
+      }
+
+      if is_before(position, dropped) {
+        identical(@at(position), chosen) and source_in(dropped, position) is none
+      } else {
+        @at(position) is none and source_in(dropped, position) == chosen?.source
+      }
+    }
+}
+
+// The report counts what was trimmed from the fragment. The end reaches the fragment's, unless
+// there's a length. What was lost still is, unless the fragment covers it or it's past the length.
+spec fn Buffer.has_accounted_for(
+  self,
+  before: Buffer<Item>,
+  offset: Int,
+  size: Int,
+  report: Report,
+) -> Bool {
+  end = offset + size
+  report.late == max(0, min(end, @front) - offset)
+    and report.past_end == (if @is_end_declared { max(0, end - max(offset, @end)) } else { 0 })
+    and (@is_end_declared or @end == if size == 0 { before.end } else { max(before.end, end) })
+    and every position: Int {
+      @is_lost(position)
+        == (before.is_lost(position)
+          and not offset <= position < end
+          and not @is_past_length(position))
+    }
+}
+
+spec fn Buffer.is_past_length(self, position: Int) -> Bool { @is_end_declared and position >= @end }
+
+// What the policy chooses for a position, between what's held and what a fragment offers.
+spec fn Buffer.choice(self, offered: Slot<Item>?, position: Int) -> Slot<Item>? {
   match @policy {
     :first_wins | :reject => @at(position) else offered
     :last_wins => offered else @at(position)
