@@ -1,5 +1,8 @@
 // Claims about several calls, worded from the side of someone who is waiting for their data. They
 // don't mention how the buffer decides anything. Users of the package can't import this file.
+
+part proofs/differing, proofs/proved_types
+
 import ./item_types { differ }
 import ./fragments { Buffer, Capacity, Comparable, Patience, Policy, Prefix, Report, Span, agree }
 import ./spans { source_in }
@@ -145,40 +148,6 @@ pub fn giving_up_gets_to_the_end(edit buffer: Buffer<u8>) {
   }
 }
 
-// An item that can hold a NaN beside a real number.
-pub data Point { x: F64, y: F64 }
-
-// `add` claims to report a conflict exactly where items `differ`, which goes by `agree`. These say
-// what both mean, without the code that compares them.
-
-pub proof fn bytes_differ_unless_equal(a: u8, b: u8) {
-  claim differ(a, b) == (a != b)
-  claim agree(a, b) == not differ(a, b)
-}
-
-pub proof fn texts_differ_unless_equal(a: Text, b: Text) {
-  claim differ(a, b) == (a != b)
-  claim agree(a, b) == not differ(a, b)
-}
-
-pub proof fn floats_differ_by_value(a: F64, b: F64) {
-  claim differ(a, b) == values_differ(a, b)
-  claim agree(a, b) == not differ(a, b)
-}
-
-pub proof fn short_floats_differ_by_value(a: F32, b: F32) {
-  claim differ(a, b) == (a < b or b < a or a.is_nan() != b.is_nan())
-  claim agree(a, b) == not differ(a, b)
-}
-
-pub proof fn records_differ_if_any_field_does(a: Point, b: Point) {
-  claim differ(a, b) == (values_differ(a.x, b.x) or values_differ(a.y, b.y))
-  claim agree(a, b) == not differ(a, b)
-}
-
-// One is less than the other, or just one is a NaN.
-spec fn values_differ(a: F64, b: F64) -> Bool { a < b or b < a or a.is_nan() != b.is_nan() }
-
 // The next claims are for sources that may say anything.
 
 pub data Fragment { offset: Int, items: List<Point>, source: Text }
@@ -316,28 +285,4 @@ spec fn holds_all_of(buffer: Buffer<Point>, fragment: Fragment) -> Bool {
         and not values_differ(held.item.y, sent.y)
     }
   }
-}
-
-// A generic function is only proved for the types that it's called with. So these make every call
-// with each type that README.md names. A new method has to be added to `use_every_call`.
-
-pub fn use_with_bytes(items: [u8]) { use_every_call(items) }
-
-pub fn use_with_texts(items: [Text]) { use_every_call(items) }
-
-pub fn use_with_floats(items: [F64]) { use_every_call(items) }
-
-pub fn use_with_short_floats(items: [F32]) { use_every_call(items) }
-
-pub fn use_with_records(items: [Point]) { use_every_call(items) }
-
-fn use_every_call<Item: Comparable + Copy + Owned>(items: [Item]) {
-  var buffer = Buffer<Item>.new(:reject)
-  _ = buffer.add(0, items, "source")
-  _ = buffer.add_flagged(0, items, "source", is_last: true)
-  _ = buffer.declare_length(items.size)
-  _ = (buffer.get(0), buffer.source_at(0), buffer.held_count(), buffer.holes(), buffer.stretches())
-  _ = (buffer.give_up(0, items.size), buffer.lost_ranges())
-  _ = (buffer.hand_over(), buffer.hand_over(patience: 1))
-  _ = (buffer.length(), buffer.is_finished())
 }
