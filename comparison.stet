@@ -11,10 +11,8 @@ pub fn agree<Item: Comparable>(a: Item, b: Item) -> Bool {
   a == b or (a != a and b != b and a.parts_agree(b))
 }
 
-// What claims mean by "differ". proved.stet spells that out for each type that's proved.
-//
-// A user's release may prove these claims again for any type of item, whose `==` may recurse, panic
-// or never end. So the other proofs have to go by the answer of `agree`, and not by `==`.
+// What claims mean by "differ". It goes by `agree`, and not by `==` (importers/README.md, rule 3).
+// proofs/differing.stet spells it out for each type that's proved.
 pub spec fn differ<Item: Comparable>(a: Item, b: Item) -> Bool {
   agree(a, b) returns _ and not agree(a, b)
 }
@@ -29,7 +27,7 @@ pub simd fn runs_agree<Item: Comparable>(a: [Item], b: [Item]) -> Bool {
 
   var differs = u8(0)
   for index in 0..a.size {
-    // The prover finds this for the types here, but a user's release may need it for a harder one.
+    // Only a user's release may need this (importers/README.md, rule 4).
     invariant if differs == 0 {
       every other in 0..index { not differ(a[other], b[other]) }
     }

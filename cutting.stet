@@ -89,7 +89,7 @@ fn Pieces.keep(edit self, edit piece: Piece<Item>, kept: Span, size: Int) {
 
   piece.items.truncate(kept.end - piece.start)
   while piece.end() > kept.start {
-    spec reached = piece.start + piece.items.size
+    spec reached = piece.exact_end()
 
     invariant kept.start <= reached <= kept.end
     invariant identical(piece.items, (old piece).items[..piece.items.size])

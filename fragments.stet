@@ -447,7 +447,7 @@ pub fn Buffer.hand_over(edit self, patience: Patience? = none) -> Prefix<Item> {
 
     decreases @end - @front
 
-    prove (old self).at(piece.start + piece.items.size - 1) is not none
+    prove (old self).at(piece.exact_end() - 1) is not none
     @front = piece.end()
     add_stretch(edit prefix.stretches, piece.span(), piece.source)
     prefix.items.append(take piece.items)

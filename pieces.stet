@@ -15,6 +15,10 @@ pub data Piece<Item: Copy + Owned> { start: Int, items: List<Item>, source: Text
 
 pub fn Piece.end(self) -> Int { @start + @items.size }
 
+// Claims and proofs use this. Calling `end` there can fail every user's release, though the proofs
+// here pass (importers/README.md, rule 1).
+pub inline spec fn Piece.exact_end(self) -> Int { @start + @items.size }
+
 pub fn Piece.span(self) -> Span { Span { start: @start, end: @end() } }
 
 pub type Pieces<Item: Comparable + Copy + Owned> {
@@ -137,7 +141,7 @@ pub fn Pieces.differences(self, start: Int, items: [Item]) -> List<Stretch> {
     piece = entry.value
     if piece.start >= start + items.size { break }
     piece.add_differences(start, items, edit differences)
-    spec reached = piece.end()
+    spec reached = piece.exact_end()
   }
 
   // If the list has any differences, its first position is one of them.
@@ -151,8 +155,8 @@ pub fn Pieces.differences(self, start: Int, items: [Item]) -> List<Stretch> {
   differences
 }
 
-// This and `add_stretch` have no `proved require`, since every user's release would have to prove
-// that for their type of item, along with all that's claimed here about comparing it.
+// Adds the stretches where this piece differs from some items to a list. Its claim has a condition
+// in place of a `proved require` (importers/README.md, rule 2).
 fn Piece.add_differences<Item: Comparable + Copy + Owned>(
   self,
   start: Int,
@@ -162,7 +166,7 @@ fn Piece.add_differences<Item: Comparable + Copy + Owned>(
   require 0 <= start <= Int.max_value() - items.size
   require start < @end() and @start < start + items.size
   claim if are_joined(old differences) and end_by(old differences, max(start, @start)) {
-    are_joined(differences) and end_by(differences, @start + @items.size) and every position: Int {
+    are_joined(differences) and end_by(differences, @exact_end()) and every position: Int {
       found = conflict(@at(position), start, items, position)
       source_in(differences, position) == (found else source_in(old differences, position))
     }
@@ -285,13 +289,13 @@ pub fn Pieces.pop_at(edit self, start: Int) -> Piece<Item>? {
   claim if result is some(piece) {
     piece.start == start
       and piece.items.size > 0
-      and (every position in start..start + piece.items.size {
+      and (every position in start..piece.exact_end() {
         identical((old self).at(position), piece.at(position))
       })
       and every position: Int {
         identical(
           @at(position),
-          if position < start + piece.items.size { none } else { (old self).at(position) },
+          if position < piece.exact_end() { none } else { (old self).at(position) },
         )
       }
   } else {
@@ -311,9 +315,9 @@ fn Pieces.ending_after(self, position: Int) -> Iter<Int, Piece<Item>> {
 
 fn Pieces.first_ending_after(self, position: Int) -> read Piece<Item>? {
   claim if result is some(piece) {
-    position < piece.end()
-      and identical(@by_end.value_of(piece.end()), some(piece))
-      and every other in position..piece.end() { identical(@at(other), piece.at(other)) }
+    position < piece.exact_end()
+      and identical(@by_end.value_of(piece.exact_end()), some(piece))
+      and every other in position..piece.exact_end() { identical(@at(other), piece.at(other)) }
   } else {
     every other: Int { other < position or @at(other) is none }
   }
@@ -358,10 +362,7 @@ fn Pieces.start_of_farthest(self, count: Int) -> Int {
 
 fn Pieces.insert(edit self, take piece: Piece<Item>) {
   proved require piece.items.size > 0 and piece.is_small_enough()
-  proved require every position in piece.start..piece.start + piece.items.size {
-    @at(position) is none
-  }
-
+  proved require every position in piece.start..piece.exact_end() { @at(position) is none }
   claim @item_count == old @item_count + old piece.items.size
   claim every position: Int {
     identical(@at(position), (old piece).at(position) else (old self).at(position))
@@ -386,7 +387,7 @@ fn Pieces.remove(edit self, end: Int) -> Piece<Item> {
   claim never panics
   claim @item_count == old @item_count - result.items.size
   claim identical(some(result), (old self).by_end.value_of(end))
-  claim result.items.size > 0 and result.start + result.items.size == end
+  claim result.items.size > 0 and result.exact_end() == end
   claim every position in result.start..end {
     identical((old self).at(position), result.at(position))
   }
@@ -486,7 +487,7 @@ spec fn Pieces.has_left(self, rest: [Entry<Int, Piece<Item>>], position: Int) ->
 // Each piece has items and is keyed by its end, and no two overlap.
 spec fn are_sound<Item: Copy + Owned>(entries: [Entry<Int, Piece<Item>>]) -> Bool {
   (every entry in entries {
-    0 <= entry.value.start < entry.key and entry.key == entry.value.start + entry.value.items.size
+    0 <= entry.value.start < entry.key and entry.key == entry.value.exact_end()
   })
     and every j in 0..entries.size {
       every i in 0..j { entries[i].key <= entries[j].value.start }

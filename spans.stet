@@ -18,7 +18,8 @@ Stretch is Shown {
   fn text(self) -> Text { "{@span} from {@source}" }
 }
 
-// Adds a stretch after the others, and joins it to the last one if it continues that.
+// Adds a stretch after the others, and joins it to the last one if it continues that. Its claim
+// has a condition in place of a `proved require` (importers/README.md, rule 2).
 pub fn add_stretch(edit stretches: List<Stretch>, span: Span, source: Str) {
   claim if span.start < span.end
       and are_joined(old stretches)

@@ -1,2 +1,3 @@
 #!/bin/sh
+# See importers/README.md.
 exec importers/release.sh importers/names.stet
