@@ -18,10 +18,16 @@ None.
 - Under `:last_wins`, the new source is credited with its whole fragment, even where it agrees with what was there. Under the other policies, the first source keeps the credit.
 - A conflict is reported even if the same call then drops that position.
 - The declared length wins over items past it, whichever came first and under any policy. They aren't a conflict.
-- Items that are ready, but haven't been handed over, count against the capacity, and can be dropped like any others.
-- A capacity is at least 1.
+- A capacity is at least 1, and so is a patience.
 - An empty fragment that isn't marked changes nothing, and says nothing about where the sequence ends.
 - Declaring the same length again does nothing.
 - Lists of spans and stretches are in ascending order, and neighbors are joined unless their sources differ.
 - A rejection's message names the first three conflicts and counts the rest. The rejection itself holds them all.
-- If I give up on positions past the end, they don't become lost when the end later moves.
+- Giving up ignores any part of its range that's before the front or past the end, even if the end later moves. An empty or backward range does nothing.
+- A hand-over's offset is where its items start, even if there are none.
+- Until the front has passed it, a lost position takes an item as a hole does, with no conflict. If that item is dropped, even by the same call, the position is a hole again.
+- Declaring the length discards the lost positions past it, and doesn't list them.
+- Lost positions that were passed count toward the front, so an item for one is late, and a buffer can finish with losses.
+- A marked fragment's end is its offset plus its number of items as sent, even if it has none, or they're late or dropped. It may come at any time, and more than once.
+- A marked fragment's length cuts items off before the capacity is applied. So the room that they took is free for it, and they're never listed as dropped.
+- A refused length's error holds the length that was declared, or else the front.

@@ -27,7 +27,8 @@ fn main() {
   receive(edit buffer, 11, "the old nighthouse", "damaged")
   receive(edit buffer, 0, "Meet me by", "download")
 
-  // Ask for the first hole until there's none.
+  // Ask for the first hole until there's none. These holes are few and small. For others, see
+  // "Fetching what's missing" in README.md.
   while buffer.holes().first() is some(hole) {
     receive(edit buffer, hole.start, message[hole.start..hole.end], "mirror")
   }

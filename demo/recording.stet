@@ -1,4 +1,4 @@
-// Writes out a recording that lost two packets, with silence in their place. README.md shows this.
+// Writes out a recording that lost two packets, with silence in their place.
 import fragments { Buffer, Patience }
 
 // The samples are unsigned bytes, so silence is 128.
