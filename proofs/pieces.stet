@@ -94,15 +94,19 @@ proof fn filling_adds_to_the_count<Item: Copy + Owned>(
   claim count_among(full, 0, Int.max_value())
     == count_among(empty, 0, Int.max_value()) + end - start
 
-  // Split each count into the positions before the range, in it and after it.
+  // Split the first count into the positions before the range, in it and after it.
   counts_add_up(empty, 0, start, end)
-  counts_add_up(empty, 0, end, Int.max_value())
+  counts_add_up(empty, 0, end, Int.max_value())  // This splits off those after it.
+
+  // Split the second in the same way.
   counts_add_up(full, 0, start, end)
   counts_add_up(full, 0, end, Int.max_value())
 
-  // The outer parts match, so only the middle one differs.
+  // The outer parts match.
   same_slots_count_the_same(empty, full, 0, start)
   same_slots_count_the_same(empty, full, end, Int.max_value())
+
+  // So only the middle one differs.
   empty_range_counts_nothing(empty, start, end)
   full_range_counts_its_size(full, start, end)
 }
